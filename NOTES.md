@@ -1,0 +1,15 @@
+# Notes
+
+## Open questions
+- SPEC.md doesn't say how a fault is named. Here it's any 64-bit code, and the caller keeps the
+  names. Text would have to be copied when a counter is taken over, and an alarm mustn't allocate.
+
+## What must always hold
+1. A tracked fault has never occurred more often than its count says.
+2. A tracked fault has occurred at least as often as its count minus its error.
+3. A fault that has occurred more often than the alarms divided by the counters is in the summary.
+4. The counts add up to the alarms seen.
+5. A fault only loses its counter when all are taken and none has a smaller count.
+6. An alarm allocates nothing, and takes constant time on average, however many counters there are.
+7. The leaders come commonest first, and one that's called certain has occurred at least as often as
+   every fault that was left off the list.
