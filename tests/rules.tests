@@ -1,0 +1,116 @@
+// Checks the rules in NOTES.md from outside the package, after every alarm.
+import plantfaults { Capacity, Estimate, Fault, Summary }
+import random
+
+// Space-Saving as SPEC.md words it, in a list that's searched from the start.
+type PlainSummary { capacity: Int, counters: List<Estimate> = [] }
+
+// Any smallest counter may be taken over, so `is_dropped` says which one the real summary chose.
+fn PlainSummary.record(edit self, fault: Fault, is_dropped: fn(Fault) -> Bool) {
+  if @counters.find_where(counter => counter.fault == fault) is some(at) {
+    @counters[at].count += 1
+  } else if @counters.size < @capacity {
+    @counters.push(Estimate { fault, count: 1, error: 0 })
+  } else {
+    at = @counters.find_where(counter => is_dropped(counter.fault)) else panic("none was dropped")
+    inherited = @counters[at].count
+    expect @counters.all(counter => counter.count >= inherited)
+    @counters[at] = Estimate { fault, count: inherited + 1, error: inherited }
+  }
+}
+
+// A summary, beside the plain version and the true count of each fault.
+type Trial { summary: Summary, plain: PlainSummary, truth: Map<Fault, Int>, alarms: Int }
+
+fn Trial.new(capacity: Capacity) -> Trial {
+  Trial {
+    summary: Summary.new(capacity),
+    plain: PlainSummary { capacity },
+    truth: Map(),
+    alarms: 0,
+  }
+}
+
+fn Trial.record(edit self, fault: Fault) {
+  @summary.record(fault)
+  @plain.record(fault, other => @summary.estimate(other) is none)
+  @truth.increment(fault)
+  @alarms += 1
+
+  @check_against_plain()
+  @check_against_truth()
+}
+
+fn Trial.check_against_plain(self) {
+  for fault, _ in @truth {
+    expect @summary.estimate(fault) == @plain.counters.first_where(each => each.fault == fault)
+  }
+
+  is_full = @plain.counters.size == @plain.capacity
+  smallest = if is_full { @plain.counters.map(each => each.count).min() } else { some(0) }
+  expect @summary.untracked_at_most() == smallest
+}
+
+fn Trial.check_against_truth(self) {
+  var total = 0
+  for fault, occurred in @truth {
+    if @summary.estimate(fault) is some(estimate) {
+      expect estimate.count - estimate.error <= occurred <= estimate.count
+      expect 0 <= estimate.error <= @summary.untracked_at_most()
+      total += estimate.count
+    } else {
+      expect occurred * @plain.capacity <= @alarms
+      expect occurred <= @summary.untracked_at_most()
+    }
+  }
+
+  expect total == @alarms and @summary.alarms == @alarms
+  expect @summary.untracked_at_most() * @plain.capacity <= @alarms
+}
+
+type FewCounters = Int where 1 <= it <= 6
+type FewFaults = u64 where it < 10
+
+test "the rules hold when a few faults keep coming back" (
+  capacity: FewCounters,
+  faults: List<FewFaults>,
+) {
+  var trial = Trial.new(capacity)
+  for fault in faults { trial.record(fault) }
+}
+
+test "the rules hold for any codes" (capacity: FewCounters, faults: List<Fault>) {
+  var trial = Trial.new(capacity)
+  for fault in faults + faults { trial.record(fault) }
+}
+
+fn try_every_stream(trial: Trial, length: Int) {
+  if length == 0 { return }
+  for fault in 0..4 {
+    var longer = copy trial
+    longer.record(Fault(fault))
+    try_every_stream(longer, length - 1)
+  }
+}
+
+test "the rules hold for every stream of seven alarms from four faults" {
+  try_every_stream(Trial.new(each(1..=4)), 7)
+}
+
+test "the rules hold over a long stream whose common faults change" {
+  var trial = Trial.new(each(5, 24)), rng = random.new(1)
+  for alarm in 0..3000 {
+    rarity = rng.below(rng.below(60) + 1)
+    trial.record(Fault((alarm / 500 * 10 + rarity) % 60))
+  }
+}
+
+test "a fault that's just over its share is kept, whether it comes first, last or in between" {
+  // Fault 0 has 11 of the 43 alarms, and 43 / 4 is 10.75.
+  start = each(0, 16, 32)
+  var trial = Trial.new(4)
+  for other in 0..start { trial.record(Fault(other + 1)) }
+  for _ in 0..11 { trial.record(0) }
+  for other in start..32 { trial.record(Fault(other + 1)) }
+  expect trial.summary.estimate(0) is not none
+}
