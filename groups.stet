@@ -30,8 +30,7 @@ type Group {
 // missing. Its count is -1, which no counter can go up to.
 const ring_end: GroupId = 0
 
-// Every counter starts in this group, with a count of 0. So a vacant counter is just a smallest
-// one.
+// Every counter starts in this group, at 0, so a vacant counter is just a smallest one.
 const first_group: GroupId = 1
 
 // Returns all the groups that a summary can need, and the first spare one. No group in use is

@@ -4,13 +4,16 @@
 
 pub module
 
-part groups
+part groups, lookup
 
 // The code of a kind of fault. Every value is allowed.
 pub type Fault = u64
 
-// A number of counters. They're numbered in 32 bits.
-pub type Capacity = Int where 1 <= it < 1 << 32
+// The most counters whose links can all be numbered in 32 bits, which is 252,645,135.
+pub const max_capacity = ((1 << 32) - 1) / (1 + chains_per_counter)
+
+// A number of counters.
+pub type Capacity = Int where 1 <= it <= max_capacity
 
 // What's known of a tracked fault: it has occurred between `count - error` and `count` times.
 pub data Estimate { fault: Fault, count: Int, error: Int }
@@ -22,7 +25,13 @@ pub fn Estimate.at_least(self) -> Int { @count - @error }
 type CounterId = u32
 
 // A counter's count is kept by its group. One whose count is 0 is vacant, and has no fault yet.
-type Counter { fault: Fault = 0, error: Int = 0, group: GroupId, rank: Rank }
+type Counter {
+  fault: Fault = 0,
+  error: Int = 0,
+  group: GroupId,
+  rank: Rank,
+  linked_from: LinkId = no_counter,  // A vacant counter is in no chain.
+}
 
 // No list here changes its size after `new`.
 pub type Summary {
@@ -32,13 +41,16 @@ pub type Summary {
   ranking: List<CounterId>,  // every counter, from the highest count to the lowest
   groups: List<Group>,
   spare_group: GroupId,  // the first of the unused groups
+  links: List<CounterId>,
+  seed: u64,
 }
 
-// Returns an empty summary, with all the memory that it will ever use.
-pub fn Summary.new(capacity: Capacity) -> Summary {
+// Returns an empty summary, with all the memory that it will ever use. The seed only affects speed:
+// pass a random one if someone could choose the faults' codes so as to slow the lookup down.
+pub fn Summary.new(capacity: Capacity, seed: u64 = 0) -> Summary {
   var counters = List<Counter>()
   counters.reserve(capacity + 1)
-  counters.push(Counter { group: ring_end, rank: 0 })  // Number 0 isn't a real counter.
+  counters.push(Counter { group: ring_end, rank: 0 })  // This is no_counter.
   for rank in 0..capacity {
     counters.push(Counter { group: first_group, rank: Rank(rank) })
   }
@@ -51,6 +63,8 @@ pub fn Summary.new(capacity: Capacity) -> Summary {
     ranking: List.filled_by(capacity, rank => CounterId(rank + 1)),
     groups,
     spare_group,
+    links: starting_links(capacity),
+    seed,
   }
 }
 
@@ -60,12 +74,15 @@ pub fn Summary.record(edit self, fault: Fault) {
   claim never allocates
   claim never frees
 
-  if @find(fault) is some(counter) {
+  head = @head_for(fault)
+  if @find(fault, head) is some(counter) {
     @move_to_front_of_group(counter)
     @increment_front(counter)
   } else {
     lowest = @groups[@lowest_group()]
     counter = @ranking[lowest.front]
+    @unlink(counter)
+    @link(counter, head)
     @counters[counter].fault = fault
     @counters[counter].error = lowest.count
     @increment_front(counter)
@@ -75,7 +92,9 @@ pub fn Summary.record(edit self, fault: Fault) {
 }
 
 // Returns what's known of a fault, or none if it isn't tracked.
-pub fn Summary.estimate(self, fault: Fault) -> Estimate? { @estimate_at(try @find(fault)) }
+pub fn Summary.estimate(self, fault: Fault) -> Estimate? {
+  @estimate_at(try @find(fault, @head_for(fault)))
+}
 
 // Returns the most times that any untracked fault can have occurred. It's the smallest count, so no
 // error is above it, and it's never above `alarms / capacity`.
@@ -84,13 +103,4 @@ pub fn Summary.untracked_at_most(self) -> Int { @groups[@lowest_group()].count }
 fn Summary.estimate_at(self, id: CounterId) -> Estimate {
   counter = @counters[id]
   Estimate { fault: counter.fault, count: @groups[counter.group].count, error: counter.error }
-}
-
-fn Summary.find(self, fault: Fault) -> CounterId? {
-  for id in @ranking {
-    estimate = @estimate_at(id)
-    if estimate.count > 0 and estimate.fault == fault { return id }
-  }
-
-  none
 }

@@ -81,3 +81,74 @@ fn Summary.check_groups(self) {
 
   expect seen.size == @capacity
 }
+
+// Chance seldom puts two faults in one chain, so this picks ten that share just two.
+fn Summary.colliding_faults(self) -> List<Fault> {
+  var faults = List<Fault>(), fault = Fault(0)
+  while faults.size < 10 {
+    if @head_for(fault) == 1 + @capacity + faults.size % 2 { faults.push(fault) }
+    fault += 1
+  }
+
+  faults
+}
+
+test "faults that share a chain are counted as if they didn't" (
+  capacity: FewCounters,
+  picks: List<FewFaults>,
+  seed: u64,
+) {
+  var crowded = Summary.new(capacity, seed), roomy = Summary.new(capacity)
+  faults = crowded.colliding_faults()
+  for pick in picks {
+    crowded.record(faults[Int(pick)])
+    roomy.record(pick)
+    crowded.check_chains()
+    for at, fault in faults {
+      expected = roomy.estimate(Fault(at)).map(estimate => Estimate { ..estimate, fault })
+      expect crowded.estimate(fault) == expected
+    }
+  }
+}
+
+test "codes that follow a pattern don't make long chains" {
+  stride: u64 = each(1, 1000, 1 << 16, 1 << 32, 1 << 52, 832_040, 0xf1de_83e1_9937_733d)
+  var summary = Summary.new(4096, each(0, 1, u64.max_value()))
+  for n in 0..4096 { summary.record(u64(n) *% stride) }
+  expect summary.chains().all(chain => chain.size <= 6)
+}
+
+test "faults that collide under one seed are spread out by another" {
+  faults = Summary.new(100).colliding_faults()
+  var summary = Summary.new(100, seed: 0x1234_5678_9abc_def0)
+  for fault in faults { summary.record(fault) }
+  expect summary.chains().all(chain => chain.size <= 2)
+}
+
+test "the last link of the largest summary can be numbered" {
+  expect max_capacity == 252_645_135
+  expect LinkId.of(max_capacity + max_capacity * chains_per_counter) is not none
+}
+
+// Returns the chains that aren't empty, and expects their links to agree in both directions.
+fn Summary.chains(self) -> List<List<CounterId>> {
+  var chains = List<List<CounterId>>()
+  for head in 1 + @capacity..@links.size {
+    var chain = List<CounterId>(), link = LinkId(head)
+    while @links[link] != no_counter {
+      id = @links[link]
+      expect @counters[id].linked_from == link and @head_for(@counters[id].fault) == head
+      chain.push(id)
+      link = id
+    }
+
+    if not chain.is_empty() { chains.push(chain) }
+  }
+
+  chains
+}
+
+fn Summary.check_chains(self) {
+  taken = @ranking.filter(id => @estimate_at(id).count > 0)
+  expect @chains().flat_map(chain => chain).sorted() == taken.sorted()
+}
