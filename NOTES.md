@@ -13,3 +13,7 @@
 6. An alarm allocates nothing, and takes constant time on average, however many counters there are.
 7. The leaders come commonest first, and one that's called certain has occurred at least as often as
    every fault that was left off the list.
+
+## Other rules
+- Faults with equal counts are listed in no promised order, but the same alarms always give the same
+  list, whatever the seed.

@@ -21,6 +21,15 @@ pub data Estimate { fault: Fault, count: Int, error: Int }
 // Returns how many times the fault is known to have occurred.
 pub fn Estimate.at_least(self) -> Int { @count - @error }
 
+// One of the faults with the highest counts.
+pub data Leader {
+  estimate: Estimate,
+
+  // Whether it has surely occurred at least as often as every fault that was left off the list. If
+  // not, it may owe its place to its error.
+  is_certain: Bool,
+}
+
 // An index into Summary.counters. The real counters are numbered from 1.
 type CounterId = u32
 
@@ -99,6 +108,29 @@ pub fn Summary.estimate(self, fault: Fault) -> Estimate? {
 // Returns the most times that any untracked fault can have occurred. It's the smallest count, so no
 // error is above it, and it's never above `alarms / capacity`.
 pub fn Summary.untracked_at_most(self) -> Int { @groups[@lowest_group()].count }
+
+// Returns the faults with the highest counts, highest first. There are fewer than `limit` only if
+// fewer are tracked. It takes time in proportion to the list's size, since the counters are already
+// in order.
+pub fn Summary.leaders(self, limit: Size) -> List<Leader> {
+  listed = min(limit, @tracked())
+  unlisted_at_most = if listed < @capacity {
+    @estimate_at(@ranking[listed]).count
+  } else {
+    @untracked_at_most()
+  }
+
+  @ranking[..listed].map(id => {
+    estimate = @estimate_at(id)
+    Leader { estimate, is_certain: estimate.at_least() >= unlisted_at_most }
+  })
+}
+
+// Returns how many faults have a counter.
+pub fn Summary.tracked(self) -> Int {
+  lowest = @groups[@lowest_group()]
+  if lowest.count == 0 { Int(lowest.front) } else { @capacity }
+}
 
 fn Summary.estimate_at(self, id: CounterId) -> Estimate {
   counter = @counters[id]

@@ -30,6 +30,28 @@ test "a single counter follows the latest fault" {
   expect summary_of(1, [1, 1, 2, 1]).estimate(1) == Estimate { fault: 1, count: 4, error: 3 }
 }
 
+fn Summary.verdicts(self, limit: Size) -> List<(Fault, Bool)> {
+  @leaders(limit).map(leader => (leader.estimate.fault, leader.is_certain))
+}
+
+test "the leaders come highest first, and leave out vacant counters" {
+  summary = summary_of(5, [1, 2, 2, 3, 3, 3])
+  expect summary.tracked() == 3
+  expect summary.verdicts(0).is_empty() and Summary.new(5).verdicts(5).is_empty()
+  expect summary.verdicts(2) == [(3, true), (2, true)]
+  expect summary.verdicts(99) == [(3, true), (2, true), (1, true)]
+}
+
+test "a leader that owes its place to its error isn't certain" {
+  // Fault 3 has occurred twice and inherited 2, which puts it above fault 1's real 3.
+  var summary = summary_of(2, [1, 1, 1, 2, 2, 3, 3])
+  expect summary.verdicts(1) == [(3, false)]
+
+  // One more, and at worst it ties.
+  summary.record(3)
+  expect summary.verdicts(1) == [(3, true)]
+}
+
 // With so few, generated alarms often repeat a fault and often find every counter taken.
 type FewCounters = Int where 1 <= it <= 6
 type FewFaults = u64 where it < 10

@@ -39,6 +39,9 @@ fn Trial.record(edit self, fault: Fault) {
 
   @check_against_plain()
   @check_against_truth()
+  for limit in [0, 1, 2, @plain.capacity - 1, @plain.capacity, @plain.capacity + 1] {
+    @check_leaders(limit)
+  }
 }
 
 fn Trial.check_against_plain(self) {
@@ -48,7 +51,7 @@ fn Trial.check_against_plain(self) {
 
   is_full = @plain.counters.size == @plain.capacity
   smallest = if is_full { @plain.counters.map(each => each.count).min() } else { some(0) }
-  expect @summary.untracked_at_most() == smallest
+  expect @summary.untracked_at_most() == smallest and @summary.tracked() == @plain.counters.size
 }
 
 fn Trial.check_against_truth(self) {
@@ -66,6 +69,30 @@ fn Trial.check_against_truth(self) {
 
   expect total == @alarms and @summary.alarms == @alarms
   expect @summary.untracked_at_most() * @plain.capacity <= @alarms
+}
+
+fn Trial.check_leaders(self, limit: Size) {
+  leaders = @summary.leaders(limit)
+  highest_counts = @plain.counters.map(each => each.count).sorted().reversed()
+  expect leaders.map(leader => leader.estimate.count) == highest_counts.first_items(limit)
+
+  listed = Set.of(leaders.map(leader => leader.estimate.fault))
+  expect listed.size == leaders.size
+
+  // The most that an unlisted fault has really occurred, and the most that the summary allows for.
+  var real_rival = 0, possible_rival = @summary.untracked_at_most()
+  for fault, occurred in @truth {
+    if listed.has(fault) { continue }
+    real_rival = max(real_rival, occurred)
+    if @summary.estimate(fault) is some(rival) { possible_rival = max(possible_rival, rival.count) }
+  }
+
+  for leader in leaders {
+    Estimate { fault, count, error } = leader.estimate
+    expect @plain.counters.has(leader.estimate)
+    expect leader.is_certain == (count - error >= possible_rival)
+    if leader.is_certain { expect @truth[fault] >= real_rival }
+  }
 }
 
 type FewCounters = Int where 1 <= it <= 6
