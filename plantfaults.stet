@@ -83,7 +83,31 @@ pub fn Summary.record(edit self, fault: Fault) {
   claim never allocates
   claim never frees
 
-  head = @head_for(fault)
+  @record_in_chain(fault, @head_for(fault))
+}
+
+// How many alarms `record_all` hashes before it counts them.
+const lookahead = 64
+
+// Counts a batch of alarms, exactly as `record` would one by one, but faster.
+pub fn Summary.record_all(edit self, faults: [Fault]) {
+  claim never allocates
+  claim never frees
+
+  // The processor can't predict whether a fault is tracked. With the hash done and its chain's head
+  // in the cache, it finds out sooner that it guessed wrong.
+  var heads = [LinkId(0); lookahead]
+  for chunk in faults.chunks(lookahead) {
+    for at, fault in chunk {
+      heads[at] = @head_for(fault)
+      @links.prefetch(heads[at])
+    }
+
+    for at, fault in chunk { @record_in_chain(fault, heads[at]) }
+  }
+}
+
+inline fn Summary.record_in_chain(edit self, fault: Fault, head: LinkId) {
   if @find(fault, head) is some(counter) {
     @move_to_front_of_group(counter)
     @increment_front(counter)

@@ -104,6 +104,18 @@ fn Summary.check_groups(self) {
   expect seen.size == @capacity
 }
 
+test "a batch is counted just as its alarms are one by one" (
+  capacity: FewCounters,
+  pattern: List<FewFaults>,
+) {
+  size = each(0, 1, lookahead - 1, lookahead, lookahead + 1, 3 * lookahead + 5)
+  faults = pattern + List.filled_by(size, at => Fault(at * at % 11))
+  var summary = Summary.new(capacity)
+  summary.record_all(pattern)
+  summary.record_all(faults[pattern.size..])
+  expect summary == summary_of(capacity, faults)
+}
+
 // Chance seldom puts two faults in one chain, so this picks ten that share just two.
 fn Summary.colliding_faults(self) -> List<Fault> {
   var faults = List<Fault>(), fault = Fault(0)
