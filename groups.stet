@@ -59,9 +59,9 @@ inline fn Summary.move_to_front_of_group(edit self, id: CounterId) {
   @counters[id].rank = front
 }
 
-// Adds one to the count of a counter that's at the front of its group.
-inline fn Summary.increment_front(edit self, counter: CounterId) {
-  id = @counters[counter].group
+// Adds one to the count of the counter that's at the front of group `id`. The caller passes both,
+// since reading the group back from the counter would make each takeover wait for the last.
+inline fn Summary.increment_front(edit self, id: GroupId, counter: CounterId) {
   group = @groups[id]
   if @groups[group.higher].count == group.count + 1 {
     @counters[counter].group = group.higher

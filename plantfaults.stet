@@ -89,7 +89,7 @@ pub fn Summary.record(edit self, fault: Fault) {
 // How many alarms `record_all` hashes before it counts them.
 const lookahead = 64
 
-// Counts a batch of alarms, exactly as `record` would one by one, but faster.
+// Counts a batch of alarms, exactly as `record` would one by one, and usually faster.
 pub fn Summary.record_all(edit self, faults: [Fault]) {
   claim never allocates
   claim never frees
@@ -109,16 +109,18 @@ pub fn Summary.record_all(edit self, faults: [Fault]) {
 
 inline fn Summary.record_in_chain(edit self, fault: Fault, head: LinkId) {
   if @find(fault, head) is some(counter) {
+    group = @counters[counter].group
     @move_to_front_of_group(counter)
-    @increment_front(counter)
+    @increment_front(group, counter)
   } else {
-    lowest = @groups[@lowest_group()]
-    counter = @ranking[lowest.front]
+    lowest = @lowest_group()
+    Group { count, front, .. } = @groups[lowest]
+    counter = @ranking[front]
     @unlink(counter)
     @link(counter, head)
     @counters[counter].fault = fault
-    @counters[counter].error = lowest.count
-    @increment_front(counter)
+    @counters[counter].error = count
+    @increment_front(lowest, counter)
   }
 
   @alarms += 1
