@@ -40,3 +40,18 @@ test "a flood raises many different faults on one line" {
   alarms = next_alarms(edit plant, 1000)
   expect Set.of(alarms.filter(fault => fault_name(fault).starts_with("line 3 "))).size > 700
 }
+
+test "upsets start by themselves, and some are floods" {
+  var plant = Plant.new(1), chatters = 0, floods = 0
+  for _ in 0..1_000_000 {
+    was_calm = plant.upset_left == 0
+    _ = plant.next_alarm()
+    if not was_calm or plant.upset_left == 0 { continue }
+    match plant.upset {
+      :chatter(_) => chatters += 1
+      :flood(_) => floods += 1
+    }
+  }
+
+  expect chatters > floods > 0
+}
