@@ -1,8 +1,9 @@
-// Checks the rules at SPEC.md's size, against an exact count of each of the million faults, and
-// prints how long an alarm takes.
+// Checks the rules at SPEC.md's size, against an exact count of each of the million faults and
+// against the plain version, and prints how long an alarm takes.
 import plantfaults { Fault, Summary }
 import random
 import ../demo/plant { Plant, kinds_of_fault }
+import ../tests/plain { PlainSummary }
 
 const alarms = 20_000_000
 const counters = 4096
@@ -69,6 +70,13 @@ fn check_leaders(summary: Summary, truth: [Int]) {
   }
 }
 
+fn check_against_plain(summary: Summary, faults: [Fault]) {
+  var plain = PlainSummary.new(summary.capacity)
+  for fault in faults { plain.record(fault) }
+  ranking = summary.leaders(summary.capacity).map(leader => leader.estimate)
+  check(ranking == plain.ranking, "the plain version ranks the faults differently")
+}
+
 fn per_alarm(time: Duration) -> Text {
   "{(time.float_seconds() * 1e9 / F64(alarms)).to_fixed(1)} ns"
 }
@@ -86,6 +94,7 @@ fn main() {
 
     check(batched.leaders(counters) == single.leaders(counters), "a batch was counted differently")
     check_rules(batched, faults)
+    check_against_plain(batched, faults)
     Console.print(
       "{stream.name}: record_all {per_alarm(middle - start)}, record {per_alarm(end - middle)}"
     )
