@@ -1,33 +1,27 @@
 // Keeps the counters in order of their counts, in constant time for each alarm.
 //
-// Counters with equal counts share a group, and stand side by side in the ranking:
+// Counters with equal counts share a group, and stand side by side:
 //
-//     ranking   | c7 | c2  c5 | c1  c4  c3 |
-//     groups       9 <-> 5  <->  4
+//     counts   ceiling | 9 | 5  5 | 4  4  4 | floor
+//     groups            [ ] <- [ ] <-  [ ]  <- ring_end
 //
 // A group's front counter stands right behind the next higher group, so it can go up by one without
-// moving. Any other counter first swaps places with it.
+// moving. Any other counter first trades its fault with that one.
 
 part of plantfaults
 
 // An index into Summary.groups.
 type GroupId = u32
 
-// An index into Summary.ranking.
-type Rank = u32
-
-// The groups in use are linked in a ring. An unused one is linked to the next unused one by
-// `higher`.
+// The groups in use are linked in a ring, from the lowest count to the highest. None needs a link
+// down, since the counter behind its last one names the group below. An unused group is linked to
+// the next unused one.
 type Group {
-  count: Int = 0,
-  front: Rank = 0,  // Its counters are ranking[front..front + size].
-  size: u32 = 0,
+  front: Rank = no_rank,  // The lowest group's may be out of date. Summary.victim has it.
   higher: GroupId = ring_end,
-  lower: GroupId = ring_end,
 }
 
-// This empty group closes the ring, between the highest group and the lowest, so no link is ever
-// missing. Its count is -1, which no counter can go up to.
+// The floor's group. It closes the ring, between the highest group and the lowest.
 const ring_end: GroupId = 0
 
 // Every counter starts in this group, at 0, so a vacant counter is just a smallest one.
@@ -37,8 +31,7 @@ const first_group: GroupId = 1
 // empty, so it needs one for each counter.
 fn starting_groups(capacity: Capacity) -> (List<Group>, GroupId) {
   var groups = List.filled(capacity + 1, Group {}), spare = ring_end
-  groups[ring_end] = Group { count: -1, higher: first_group, lower: first_group }
-  groups[first_group].size = u32(capacity)
+  groups[ring_end].higher = first_group
   for id in reverse Int(first_group) + 1..groups.size {
     groups[id].higher = spare
     spare = GroupId(id)
@@ -47,56 +40,57 @@ fn starting_groups(capacity: Capacity) -> (List<Group>, GroupId) {
   (groups, spare)
 }
 
-fn Summary.lowest_group(self) -> GroupId { @groups[ring_end].higher }
+// Adds one to the count of the fault at `rank`, which moves to the front of its group first.
+fn Summary.promote(edit self, rank: Rank) {
+  hint.no_inline()
 
-inline fn Summary.move_to_front_of_group(edit self, id: CounterId) {
-  counter = @counters[id]
-  front = @groups[counter.group].front
-  displaced = @ranking[front]
-  @ranking[counter.rank] = displaced
-  @counters[displaced].rank = counter.rank
-  @ranking[front] = id
-  @counters[id].rank = front
-}
+  Counter { count, group, .. } = @counters[rank]
+  Group { front: kept_front, higher } = @groups[group]
+  front = if rank >= @victim { @victim } else { kept_front }
+  @trade_faults(rank, front)
+  @counters[front].count = count + 1
+  @victim += Rank(front == @victim)
 
-// Adds one to the count of the counter that's at the front of group `id`. The caller passes both,
-// since reading the group back from the counter would make each takeover wait for the last.
-inline fn Summary.increment_front(edit self, id: GroupId, counter: CounterId) {
-  group = @groups[id]
-  if @groups[group.higher].count == group.count + 1 {
-    @counters[counter].group = group.higher
-    @groups[group.higher].size += 1
-    if group.size == 1 { @release_group(id) } else { @groups[id].drop_front() }
-  } else if group.size == 1 {
-    @groups[id].count += 1
+  behind = @counters[Int(front) + 1].group
+  if @counters[Int(front) - 1].count == count + 1 {
+    @counters[front].group = higher
+    if behind == group { @groups[group].front = front + 1 } else { @release_group(group, behind) }
+  } else if behind == group {
+    @counters[front].group = @add_group_above(group, front)
   } else {
-    @counters[counter].group = @add_group_above(id)
-    @groups[id].drop_front()
+    @groups[group].front = front  // It's alone, so its group goes up with it.
   }
+
+  // If that was the lowest group's last counter, takeovers start again at the new lowest's front.
+  if behind == ring_end { @victim = @groups[@groups[ring_end].higher].front }
 }
 
-fn Group.drop_front(edit self) {
-  @front += 1
-  @size -= 1
+// Swaps the faults of two counters in the same group.
+inline fn Summary.trade_faults(edit self, one: Rank, other: Rank) {
+  first = @counters[one]
+  second = @counters[other]
+  @receive_fault(one, second)
+  @receive_fault(other, first)
 }
 
-// Links in a group for the front counter of `lower`, with a count that's one higher.
-inline fn Summary.add_group_above(edit self, lower: GroupId) -> GroupId {
+inline fn Summary.receive_fault(edit self, rank: Rank, from: Counter) {
+  edit counter = @counters[rank]
+  (counter.fault, counter.error, counter.entry) = (from.fault, from.error, from.entry)
+  @table.set(slot_of(from.entry), rank)
+}
+
+// Splits the counter at `front` off from its group, into a new one, and returns that.
+inline fn Summary.add_group_above(edit self, lower: GroupId, front: Rank) -> GroupId {
   id = @spare_group
   @spare_group = @groups[id].higher
 
-  Group { count, front, higher, .. } = @groups[lower]
-  @groups[id] = Group { count: count + 1, front, size: 1, higher, lower }
-  @groups[higher].lower = id
-  @groups[lower].higher = id
+  @groups[id] = Group { front, higher: @groups[lower].higher }
+  @groups[lower] = Group { front: front + 1, higher: id }
   id
 }
 
-inline fn Summary.release_group(edit self, id: GroupId) {
-  Group { higher, lower, .. } = @groups[id]
-  @groups[higher].lower = lower
-  @groups[lower].higher = higher
-
+inline fn Summary.release_group(edit self, id: GroupId, lower: GroupId) {
+  @groups[lower].higher = @groups[id].higher
   @groups[id].higher = @spare_group
   @spare_group = id
 }

@@ -1,59 +1,99 @@
-// Finds a fault's counter, by a hash table whose chains run through the counters.
+// Finds a fault's counter, by a sparse hash table of ranks with linear probing.
 //
-// Summary.links holds every forward link: first one for each counter, and then the head of each
-// chain. A counter remembers which link points to it, so it leaves its chain without a search, a
-// hash or a branch. That matters because a noisy plant takes over a counter on most alarms.
+// A noisy plant takes over a counter on half of its alarms, so leaving the table has to be cheap. A
+// counter remembers its slot, and whether another fault has had to probe past it. Nearly always
+// none has, and it leaves by emptying that slot, without a search or a hash.
 
 part of plantfaults
 
-// An index into Summary.links.
-type LinkId = u32
+// An index into the table.
+type Slot = u32
 
-// Every chain ends here. Counter 0 and its link are never read, but they can be written, so the end
-// of a chain and a vacant counter need no special case.
-const no_counter: CounterId = 0
+// A vacant counter's slot. No fault belongs there, so emptying it does no harm.
+const no_slot: Slot = 0
 
-// With this many, an untracked fault nearly always meets an empty chain, which the processor
-// predicts. With 2 an alarm took half as long again, and 32 gained nothing.
-const chains_per_counter = 16
+// A counter's slot, plus `passed_mark` if a lookup may have to go past it.
+type Entry = u32
 
-fn starting_links(capacity: Capacity) -> List<CounterId> {
-  List.filled(1 + capacity + capacity * chains_per_counter, no_counter)
+const passed_mark: Entry = 1 << 31
+
+inline fn slot_of(entry: Entry) -> Slot { entry & ~passed_mark }
+
+// The slots where a lookup can start are called homes. They follow no_slot, and their number is a
+// power of two. After them there's a slot for each counter, so a probe never has to wrap around.
+type Table {
+  ranks: List<Rank>,
+  shift: Int where 0 <= it < 64,  // how many of a hash's bits aren't needed to choose a home
+  seed: u64,
 }
 
-// Returns the head of the chain where a fault belongs. One multiplication isn't enough, since it
-// crowds codes that are certain distances apart into a few chains.
-inline fn Summary.head_for(self, fault: Fault) -> LinkId {
-  first_factor: u64 = 0x9e37_79b9_7f4a_7c15
-  second_factor: u64 = 0xd6e8_feb8_6659_fd93
+// With this many, an untracked fault nearly always meets an empty slot.
+const homes_per_counter = 16
 
+// This keeps every slot below passed_mark, and leaves the largest summary four homes a counter.
+const max_homes = 1 << 30
+
+fn Table.new(capacity: Capacity, seed: u64) -> Table {
+  bits = min(capacity * homes_per_counter, max_homes).bit_width() - 1
+  Table { ranks: List.filled(1 + (1 << bits) + capacity, no_rank), shift: 64 - bits, seed }
+}
+
+// Returns the slot where a lookup of the fault starts. One multiplication isn't enough, since it
+// crowds codes that are certain distances apart into a few slots.
+inline fn Table.home_of(self, fault: Fault) -> Slot {
+  factor: u64 = 0x9e37_79b9_7f4a_7c15
   seeded = fault ^ @seed
-  hash = ((seeded *% first_factor) ^ seeded.mul_high(first_factor)) *% second_factor
-  chain = hash.mul_high(u64(@capacity * chains_per_counter))
-  LinkId(u64(1 + @capacity) + chain)
+  hash = ((seeded *% factor) ^ seeded.mul_high(factor)) *% factor
+  Slot(hash >> @shift) + 1
 }
 
-inline fn Summary.find(self, fault: Fault, head: LinkId) -> CounterId? {
-  var id = @links[head]
-  while id != no_counter {
-    if @counters[id].fault == fault { return id }
-    id = @links[id]
+inline fn Table.get(self, slot: Slot) -> Rank { @ranks[slot] }
+
+inline fn Table.set(edit self, slot: Slot, rank: Rank) { @ranks[slot] = rank }
+
+inline fn Table.prefetch(self, slot: Slot) { @ranks.prefetch(slot) }
+
+inline fn Summary.find(self, fault: Fault, home: Slot) -> Rank? {
+  var slot = home
+  while @table.get(slot) != no_rank {
+    rank = @table.get(slot)
+    if @counters[rank].fault == fault { return rank }
+    slot += 1
   }
 
   none
 }
 
-inline fn Summary.unlink(edit self, id: CounterId) {
-  next = @links[id]
-  linked_from = @counters[id].linked_from
-  @links[linked_from] = next
-  @counters[next].linked_from = linked_from
+// Puts a counter in the first empty slot from its fault's home.
+inline fn Summary.enter_table(edit self, rank: Rank, home: Slot) {
+  var slot = home
+  while @table.get(slot) != no_rank {
+    @counters[@table.get(slot)].entry |= passed_mark
+    slot += 1
+  }
+
+  @table.set(slot, rank)
+  @counters[rank].entry = slot
 }
 
-inline fn Summary.link(edit self, id: CounterId, head: LinkId) {
-  next = @links[head]
-  @links[id] = next
-  @counters[next].linked_from = id
-  @links[head] = id
-  @counters[id].linked_from = head
+// Takes a counter out of the table. Those that probed past it move back, to stay within reach.
+inline fn Summary.leave_table(edit self, entry: Entry) {
+  var hole = slot_of(entry), slot = hole + 1
+  while entry >= passed_mark and @table.get(slot) != no_rank {
+    rank = @table.get(slot)
+    if @table.home_of(@counters[rank].fault) <= hole {
+      @table.set(hole, rank)
+      @counters[rank].entry = if @table.get(slot + 1) == no_rank {
+        hole
+      } else {
+        hole | passed_mark
+      }
+
+      hole = slot
+    }
+
+    slot += 1
+  }
+
+  @table.set(hole, no_rank)
 }

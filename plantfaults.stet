@@ -4,13 +4,15 @@
 
 pub module
 
+import hint
+
 part groups, lookup
 
 // The code of a kind of fault. Every value is allowed.
 pub type Fault = u64
 
-// The most counters whose links can all be numbered in 32 bits, which is 252,645,135.
-pub const max_capacity = ((1 << 32) - 1) / (1 + chains_per_counter)
+// The most counters that a summary can have.
+pub const max_capacity = 252_645_135
 
 // A number of counters.
 pub type Capacity = Int where 1 <= it <= max_capacity
@@ -30,50 +32,55 @@ pub data Leader {
   is_certain: Bool,
 }
 
-// An index into Summary.counters. The real counters are numbered from 1.
-type CounterId = u32
+// An index into Summary.counters.
+type Rank = u32
 
-// A counter's count is kept by its group. One whose count is 0 is vacant, and has no fault yet.
+// What an empty slot of the table holds.
+const no_rank: Rank = 0
+
+// The rank of the highest count.
+const first_rank: Rank = 1
+
+// One whose count is 0 is vacant, and has no fault yet.
 type Counter {
   fault: Fault = 0,
+  count: Int = 0,
   error: Int = 0,
-  group: GroupId,
-  rank: Rank,
-  linked_from: LinkId = no_counter,  // A vacant counter is in no chain.
+  group: GroupId = ring_end,
+  entry: Entry = no_slot,
 }
+
+// These stand at the two ends of the counters, so that each has a neighbor on both sides.
+const ceiling = Counter { count: Int.max_value() }
+const floor = Counter { count: -1 }
 
 // No list here changes its size after `new`.
 pub type Summary {
   pub readonly capacity: Capacity,
   pub readonly alarms: Int,  // how many have been recorded
-  counters: List<Counter>,
-  ranking: List<CounterId>,  // every counter, from the highest count to the lowest
+  counters: List<Counter>,   // from the highest count to the lowest
+  victim: Rank,              // the lowest group's front, which is the next counter to be taken over
   groups: List<Group>,
   spare_group: GroupId,  // the first of the unused groups
-  links: List<CounterId>,
-  seed: u64,
+  table: Table,
 }
 
 // Returns an empty summary, with all the memory that it will ever use. The seed only affects speed:
 // pass a random one if someone could choose the faults' codes so as to slow the lookup down.
 pub fn Summary.new(capacity: Capacity, seed: u64 = 0) -> Summary {
-  var counters = List<Counter>()
-  counters.reserve(capacity + 1)
-  counters.push(Counter { group: ring_end, rank: 0 })  // This is no_counter.
-  for rank in 0..capacity {
-    counters.push(Counter { group: first_group, rank: Rank(rank) })
-  }
+  var counters = List.filled(first_rank + capacity + 1, Counter { group: first_group })
+  counters[..first_rank].fill(ceiling)
+  counters[first_rank + capacity] = floor
 
   (groups, spare_group) = starting_groups(capacity)
   Summary {
     capacity,
     alarms: 0,
     counters,
-    ranking: List.filled_by(capacity, rank => CounterId(rank + 1)),
+    victim: first_rank,
     groups,
     spare_group,
-    links: starting_links(capacity),
-    seed,
+    table: Table.new(capacity, seed),
   }
 }
 
@@ -83,7 +90,8 @@ pub fn Summary.record(edit self, fault: Fault) {
   claim never allocates
   claim never frees
 
-  @record_in_chain(fault, @head_for(fault))
+  @alarms += 1
+  @count_alarm(fault, @table.home_of(fault))
 }
 
 // How many alarms `record_all` hashes before it counts them.
@@ -94,46 +102,42 @@ pub fn Summary.record_all(edit self, faults: [Fault]) {
   claim never allocates
   claim never frees
 
-  // The processor can't predict whether a fault is tracked. With the hash done and its chain's head
-  // in the cache, it finds out sooner that it guessed wrong.
-  var heads = [LinkId(0); lookahead]
+  // With the hash done and its slot in the cache, the processor finds out sooner when it has
+  // guessed wrong about an alarm.
+  @alarms += faults.size
+  var homes = [no_slot; lookahead]
   for chunk in faults.chunks(lookahead) {
     for at, fault in chunk {
-      heads[at] = @head_for(fault)
-      @links.prefetch(heads[at])
+      homes[at] = @table.home_of(fault)
+      @table.prefetch(homes[at])
     }
 
-    for at, fault in chunk { @record_in_chain(fault, heads[at]) }
+    for at, fault in chunk { @count_alarm(fault, homes[at]) }
   }
 }
 
-inline fn Summary.record_in_chain(edit self, fault: Fault, head: LinkId) {
-  if @find(fault, head) is some(counter) {
-    group = @counters[counter].group
-    @move_to_front_of_group(counter)
-    @increment_front(group, counter)
-  } else {
-    lowest = @lowest_group()
-    Group { count, front, .. } = @groups[lowest]
-    counter = @ranking[front]
-    @unlink(counter)
-    @link(counter, head)
-    @counters[counter].fault = fault
-    @counters[counter].error = count
-    @increment_front(lowest, counter)
-  }
+inline fn Summary.count_alarm(edit self, fault: Fault, home: Slot) {
+  if @find(fault, home) is some(rank) { @promote(rank) } else { @take_over(fault, home) }
+}
 
-  @alarms += 1
+// Counts an alarm whose fault isn't tracked.
+fn Summary.take_over(edit self, fault: Fault, home: Slot) {
+  rank = @victim
+  @leave_table(@counters[rank].entry)
+  @enter_table(rank, home)
+  @counters[rank].fault = fault
+  @counters[rank].error = @counters[rank].count
+  @promote(rank)
 }
 
 // Returns what's known of a fault, or none if it isn't tracked.
 pub fn Summary.estimate(self, fault: Fault) -> Estimate? {
-  @estimate_at(try @find(fault, @head_for(fault)))
+  @counters[try @find(fault, @table.home_of(fault))].estimate()
 }
 
 // Returns the most times that any untracked fault can have occurred. It's the smallest count, so no
 // error is above it, and it's never above `alarms / capacity`.
-pub fn Summary.untracked_at_most(self) -> Int { @groups[@lowest_group()].count }
+pub fn Summary.untracked_at_most(self) -> Int { @counters[@victim].count }
 
 // Returns the faults with the highest counts, highest first. There are fewer than `limit` only if
 // fewer are tracked. It takes time in proportion to the list's size, since the counters are already
@@ -141,24 +145,20 @@ pub fn Summary.untracked_at_most(self) -> Int { @groups[@lowest_group()].count }
 pub fn Summary.leaders(self, limit: Size) -> List<Leader> {
   listed = min(limit, @tracked())
   unlisted_at_most = if listed < @capacity {
-    @estimate_at(@ranking[listed]).count
+    @counters[first_rank + listed].count
   } else {
     @untracked_at_most()
   }
 
-  @ranking[..listed].map(id => {
-    estimate = @estimate_at(id)
+  @counters[first_rank..first_rank + listed].map(counter => {
+    estimate = counter.estimate()
     Leader { estimate, is_certain: estimate.at_least() >= unlisted_at_most }
   })
 }
 
 // Returns how many faults have a counter.
 pub fn Summary.tracked(self) -> Int {
-  lowest = @groups[@lowest_group()]
-  if lowest.count == 0 { Int(lowest.front) } else { @capacity }
+  if @untracked_at_most() == 0 { Int(@victim - first_rank) } else { @capacity }
 }
 
-fn Summary.estimate_at(self, id: CounterId) -> Estimate {
-  counter = @counters[id]
-  Estimate { fault: counter.fault, count: @groups[counter.group].count, error: counter.error }
-}
+fn Counter.estimate(self) -> Estimate { Estimate { fault: @fault, count: @count, error: @error } }

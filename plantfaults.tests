@@ -74,24 +74,21 @@ test "there are enough groups for every counter to have a different count" {
   expect summary.spare_group == ring_end
 }
 
-// Walks the ring from the top, and expects its groups to cover the ranking exactly.
+// Walks the ring from the bottom, and expects its groups to cover the counters exactly.
 fn Summary.check_groups(self) {
-  var seen = Set<GroupId>(), rank = 0, higher = ring_end, id = @groups[ring_end].lower
+  var seen = Set<GroupId>(), end = first_rank + @capacity, id = @groups[ring_end].higher
+  expect @counters[end] == floor and @counters[first_rank - 1] == ceiling
   while id != ring_end {
-    group = @groups[id]
-    expect not seen.has(id) and group.higher == higher and group.size > 0 and group.front == rank
-    expect higher == ring_end or group.count < @groups[higher].count
-    for _ in 0..group.size {
-      counter = @counters[@ranking[rank]]
-      expect counter.group == id and counter.rank == rank
-      rank += 1
-    }
+    front = if seen.is_empty() { @victim } else { @groups[id].front }
+    count = @counters[front].count
+    expect not seen.has(id) and front < end and count > @counters[end].count
+    expect @counters[front..end].all(counter => counter.group == id and counter.count == count)
 
     seen.add(id)
-    (higher, id) = (id, group.lower)
+    (end, id) = (front, @groups[id].higher)
   }
 
-  expect rank == @capacity and @lowest_group() == higher
+  expect end == first_rank
 
   // Every other group is spare, so none has leaked.
   id = @spare_group
@@ -116,18 +113,20 @@ test "a batch is counted just as its alarms are one by one" (
   expect summary == summary_of(capacity, faults)
 }
 
-// Chance seldom puts two faults in one chain, so this picks ten that share just two.
+// Chance seldom gives two faults one home, so this picks ten that share three homes. Those are the
+// last three, so that probes run into each other and on past the homes.
 fn Summary.colliding_faults(self) -> List<Fault> {
+  last_home = 1 << (64 - @table.shift)
   var faults = List<Fault>(), fault = Fault(0)
   while faults.size < 10 {
-    if @head_for(fault) == 1 + @capacity + faults.size % 2 { faults.push(fault) }
+    if @table.home_of(fault) == last_home - faults.size % 3 { faults.push(fault) }
     fault += 1
   }
 
   faults
 }
 
-test "faults that share a chain are counted as if they didn't" (
+test "faults that share a home are counted as if they didn't" (
   capacity: FewCounters,
   picks: List<FewFaults>,
   seed: u64,
@@ -137,7 +136,7 @@ test "faults that share a chain are counted as if they didn't" (
   for pick in picks {
     crowded.record(faults[Int(pick)])
     roomy.record(pick)
-    crowded.check_chains()
+    crowded.check_table()
     for at, fault in faults {
       expected = roomy.estimate(Fault(at)).map(estimate => Estimate { ..estimate, fault })
       expect crowded.estimate(fault) == expected
@@ -145,44 +144,42 @@ test "faults that share a chain are counted as if they didn't" (
   }
 }
 
-test "codes that follow a pattern don't make long chains" {
+test "codes that follow a pattern don't make long probes" {
   stride: u64 = each(1, 1000, 1 << 16, 1 << 32, 1 << 52, 832_040, 0xf1de_83e1_9937_733d)
   var summary = Summary.new(4096, each(0, 1, u64.max_value()))
   for n in 0..4096 { summary.record(u64(n) *% stride) }
-  expect summary.chains().all(chain => chain.size <= 6)
+  expect summary.probe_lengths().all(length => length <= 6)
 }
 
 test "faults that collide under one seed are spread out by another" {
   faults = Summary.new(100).colliding_faults()
   var summary = Summary.new(100, seed: 0x1234_5678_9abc_def0)
   for fault in faults { summary.record(fault) }
-  expect summary.chains().all(chain => chain.size <= 2)
+  expect summary.probe_lengths().all(length => length <= 2)
 }
 
-test "the last link of the largest summary can be numbered" {
+test "the last slot of the largest summary can be numbered, and marked" {
   expect max_capacity == 252_645_135
-  expect LinkId.of(max_capacity + max_capacity * chains_per_counter) is not none
+  expect max_homes + max_capacity < passed_mark
 }
 
-// Returns the chains that aren't empty, and expects their links to agree in both directions.
-fn Summary.chains(self) -> List<List<CounterId>> {
-  var chains = List<List<CounterId>>()
-  for head in 1 + @capacity..@links.size {
-    var chain = List<CounterId>(), link = LinkId(head)
-    while @links[link] != no_counter {
-      id = @links[link]
-      expect @counters[id].linked_from == link and @head_for(@counters[id].fault) == head
-      chain.push(id)
-      link = id
-    }
+fn Summary.taken(self) -> [Counter] { @counters[first_rank..first_rank + @tracked()] }
 
-    if not chain.is_empty() { chains.push(chain) }
+// Returns how many slots a lookup reads to find each tracked fault.
+fn Summary.probe_lengths(self) -> List<Int> {
+  @taken().map(counter => Int(slot_of(counter.entry) - @table.home_of(counter.fault)) + 1)
+}
+
+// Expects the table to hold just the tracked faults, with a mark on each that a lookup has to pass.
+fn Summary.check_table(self) {
+  for at, counter in @taken() {
+    slot = slot_of(counter.entry)
+    expect @table.get(slot) == first_rank + at and @table.home_of(counter.fault) <= slot
+    for passed in @table.home_of(counter.fault)..slot {
+      rank = @table.get(Slot(passed))
+      expect rank != no_rank and @counters[rank].entry >= passed_mark
+    }
   }
 
-  chains
-}
-
-fn Summary.check_chains(self) {
-  taken = @ranking.filter(id => @estimate_at(id).count > 0)
-  expect @chains().flat_map(chain => chain).sorted() == taken.sorted()
+  expect @table.ranks.count(rank => rank != no_rank) == @tracked()
 }
