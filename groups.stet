@@ -63,6 +63,7 @@ fn Summary.promote(edit self, rank: Rank) {
 
   // If that was the lowest group's last counter, takeovers start again at the new lowest's front.
   if behind == ring_end { @victim = @groups[@groups[ring_end].higher].front }
+  @update_shortcut(front)
 }
 
 // Swaps the faults of two counters in the same group.

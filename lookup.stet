@@ -23,7 +23,7 @@ inline fn slot_of(entry: Entry) -> Slot { entry & ~passed_mark }
 // power of two. After them there's a slot for each counter, so a probe never has to wrap around.
 type Table {
   ranks: List<Rank>,
-  shift: Int where 0 <= it < 64,  // how many of a hash's bits aren't needed to choose a home
+  shift: Int where 34 <= it < 64,  // how many of a hash's bits aren't needed to choose a home
   seed: u64,
 }
 

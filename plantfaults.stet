@@ -6,7 +6,7 @@ pub module
 
 import hint
 
-part groups, lookup
+part groups, lookup, shortcut
 
 // The code of a kind of fault. Every value is allowed.
 pub type Fault = u64
@@ -35,23 +35,26 @@ pub data Leader {
 // An index into Summary.counters.
 type Rank = u32
 
-// What an empty slot of the table holds.
-const no_rank: Rank = 0
+// What an empty slot of the table holds. The counter there is a stand-in (shortcut.stet).
+const no_rank: Rank = 1
 
 // The rank of the highest count.
-const first_rank: Rank = 1
+const first_rank: Rank = 3
+
+// One can be added to any count, so the shortcut needs no test for overflow.
+type Count = Int where it < Int.max_value()
 
 // One whose count is 0 is vacant, and has no fault yet.
 type Counter {
   fault: Fault = 0,
-  count: Int = 0,
+  count: Count = 0,
   error: Int = 0,
   group: GroupId = ring_end,
   entry: Entry = no_slot,
 }
 
 // These stand at the two ends of the counters, so that each has a neighbor on both sides.
-const ceiling = Counter { count: Int.max_value() }
+const ceiling = Counter { count: Int.max_value() - 1 }
 const floor = Counter { count: -1 }
 
 // No list here changes its size after `new`.
@@ -63,6 +66,7 @@ pub type Summary {
   groups: List<Group>,
   spare_group: GroupId,  // the first of the unused groups
   table: Table,
+  shortcut: Shortcut,
 }
 
 // Returns an empty summary, with all the memory that it will ever use. The seed only affects speed:
@@ -70,6 +74,7 @@ pub type Summary {
 pub fn Summary.new(capacity: Capacity, seed: u64 = 0) -> Summary {
   var counters = List.filled(first_rank + capacity + 1, Counter { group: first_group })
   counters[..first_rank].fill(ceiling)
+  counters[no_rank] = Counter {}
   counters[first_rank + capacity] = floor
 
   (groups, spare_group) = starting_groups(capacity)
@@ -81,12 +86,13 @@ pub fn Summary.new(capacity: Capacity, seed: u64 = 0) -> Summary {
     groups,
     spare_group,
     table: Table.new(capacity, seed),
+    shortcut: Shortcut {},
   }
 }
 
 // Counts one alarm. If its fault isn't tracked, it takes over a counter with the smallest count,
 // and that count becomes its error.
-pub fn Summary.record(edit self, fault: Fault) {
+pub inline fn Summary.record(edit self, fault: Fault) {
   claim never allocates
   claim never frees
 
@@ -116,12 +122,17 @@ pub fn Summary.record_all(edit self, faults: [Fault]) {
   }
 }
 
-inline fn Summary.count_alarm(edit self, fault: Fault, home: Slot) {
+// Counts any alarm, without the shortcut.
+fn Summary.search_and_count(edit self, fault: Fault, home: Slot) {
+  hint.no_inline()
+
   if @find(fault, home) is some(rank) { @promote(rank) } else { @take_over(fault, home) }
 }
 
 // Counts an alarm whose fault isn't tracked.
 fn Summary.take_over(edit self, fault: Fault, home: Slot) {
+  hint.no_inline()
+
   rank = @victim
   @leave_table(@counters[rank].entry)
   @enter_table(rank, home)

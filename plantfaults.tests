@@ -61,7 +61,36 @@ test "the groups stay in order" (capacity: FewCounters, faults: List<FewFaults>)
   for fault in faults {
     summary.record(fault)
     summary.check_groups()
+    summary.check_shortcut()
   }
+}
+
+test "the shortcut counts an alarm just as the general path does" (
+  capacity: FewCounters,
+  faults: List<FewFaults>,
+) {
+  var quick = Summary.new(capacity), general = Summary.new(capacity)
+  for fault in faults {
+    quick.record(fault)
+    general.search_and_count(fault, general.table.home_of(fault))
+    expect quick.taken() == general.taken() and quick.table == general.table
+  }
+}
+
+test "the shortcut opens for takeovers once the next group has two counters" {
+  expect summary_of(5, [1]).shortcut.victim_limit == closed
+  expect summary_of(5, [1, 2]).shortcut.victim_limit != closed
+  expect summary_of(5, [1, 2, 1]).shortcut.victim_limit == closed
+}
+
+// Expects an open shortcut to be up to date.
+fn Summary.check_shortcut(self) {
+  if @shortcut.victim_limit == closed { return }
+  lowest = @counters[@victim]
+  expect @shortcut.victim_limit == first_rank + @capacity - 1
+  expect @shortcut.next_group == @groups[lowest.group].higher
+  expect @counters[no_rank].count == lowest.count
+  expect @counters[@victim - 2..@victim].all(counter => counter.count == lowest.count + 1)
 }
 
 test "there are enough groups for every counter to have a different count" {
