@@ -21,21 +21,37 @@ inline fn slot_of(entry: Entry) -> Slot { entry & ~passed_mark }
 
 // The slots where a lookup can start are called homes. They follow no_slot, and their number is a
 // power of two. After them there's a slot for each counter, so a probe never has to wrap around.
+//
+// The ranks take 16 bits each if they all fit, and otherwise 32. The other list is empty.
 type Table {
-  ranks: List<Rank>,
+  narrow: List<NarrowRank>,
+  wide: List<Rank>,
   shift: Int where 34 <= it < 64,  // how many of a hash's bits aren't needed to choose a home
   seed: u64,
 }
 
-// With this many, an untracked fault nearly always meets an empty slot.
-const homes_per_counter = 16
+type NarrowRank = u16 where it >= no_rank
+
+// The most counters that a narrow table can serve.
+const max_narrow_capacity = Int(u16.max_value()) + 1 - first_rank
+
+// The homes take up to this many bytes for each counter, so an untracked fault nearly always meets
+// an empty one. With half as many, the plant's alarms took 5% longer, and more gained nothing.
+const home_bytes_per_counter = 84
 
 // This keeps every slot below passed_mark, and leaves the largest summary four homes a counter.
 const max_homes = 1 << 30
 
-fn Table.new(capacity: Capacity, seed: u64) -> Table {
-  bits = min(capacity * homes_per_counter, max_homes).bit_width() - 1
-  Table { ranks: List.filled(1 + (1 << bits) + capacity, no_rank), shift: 64 - bits, seed }
+fn Table.new(capacity: Capacity, seed: u64, is_narrow: Bool) -> Table {
+  rank_bytes = if is_narrow { 2 } else { 4 }
+  bits = min(capacity * home_bytes_per_counter / rank_bytes, max_homes).bit_width() - 1
+  slots = 1 + (1 << bits) + capacity
+  Table {
+    narrow: List.filled(if is_narrow { slots } else { 0 }, NarrowRank(no_rank)),
+    wide: List.filled(if is_narrow { 0 } else { slots }, no_rank),
+    shift: 64 - bits,
+    seed,
+  }
 }
 
 // Returns the slot where a lookup of the fault starts. One multiplication isn't enough, since it
@@ -47,11 +63,19 @@ inline fn Table.home_of(self, fault: Fault) -> Slot {
   Slot(hash >> @shift) + 1
 }
 
-inline fn Table.get(self, slot: Slot) -> Rank { @ranks[slot] }
+inline fn Table.is_narrow_at(self, slot: Slot) -> Bool { slot < @narrow.size }
 
-inline fn Table.set(edit self, slot: Slot, rank: Rank) { @ranks[slot] = rank }
+inline fn Table.get(self, slot: Slot) -> Rank {
+  if @is_narrow_at(slot) { Rank(@narrow[slot]) } else { @wide[slot] }
+}
 
-inline fn Table.prefetch(self, slot: Slot) { @ranks.prefetch(slot) }
+inline fn Table.set(edit self, slot: Slot, rank: Rank) {
+  if @is_narrow_at(slot) { @narrow[slot] = NarrowRank(rank) } else { @wide[slot] = rank }
+}
+
+inline fn Table.prefetch(self, slot: Slot) {
+  if @is_narrow_at(slot) { @narrow.prefetch(slot) } else { @wide.prefetch(slot) }
+}
 
 inline fn Summary.find(self, fault: Fault, home: Slot) -> Rank? {
   var slot = home

@@ -85,7 +85,7 @@ pub fn Summary.new(capacity: Capacity, seed: u64 = 0) -> Summary {
     victim: first_rank,
     groups,
     spare_group,
-    table: Table.new(capacity, seed),
+    table: Table.new(capacity, seed, capacity <= max_narrow_capacity),
     shortcut: Shortcut {},
   }
 }

@@ -4,6 +4,11 @@ fn summary_of(capacity: Capacity, faults: [Fault]) -> Summary {
   summary
 }
 
+// Only a large summary gets a wide table by itself.
+fn summary_with_table(capacity: Capacity, seed: u64, is_narrow: Bool) -> Summary {
+  Summary { ..Summary.new(capacity), table: Table.new(capacity, seed, is_narrow) }
+}
+
 test "an empty summary tracks nothing, not even fault 0" {
   summary = Summary.new(3)
   expect summary.alarms == 0 and summary.untracked_at_most() == 0
@@ -68,8 +73,9 @@ test "the groups stay in order" (capacity: FewCounters, faults: List<FewFaults>)
 test "the shortcut counts an alarm just as the general path does" (
   capacity: FewCounters,
   faults: List<FewFaults>,
+  is_narrow: Bool,
 ) {
-  var quick = Summary.new(capacity), general = Summary.new(capacity)
+  var quick = summary_with_table(capacity, 0, is_narrow), general = copy quick
   for fault in faults {
     quick.record(fault)
     general.search_and_count(fault, general.table.home_of(fault))
@@ -159,8 +165,9 @@ test "faults that share a home are counted as if they didn't" (
   capacity: FewCounters,
   picks: List<FewFaults>,
   seed: u64,
+  is_narrow: Bool,
 ) {
-  var crowded = Summary.new(capacity, seed), roomy = Summary.new(capacity)
+  var crowded = summary_with_table(capacity, seed, is_narrow), roomy = Summary.new(capacity)
   faults = crowded.colliding_faults()
   for pick in picks {
     crowded.record(faults[Int(pick)])
@@ -192,6 +199,16 @@ test "the last slot of the largest summary can be numbered, and marked" {
   expect max_homes + max_capacity < passed_mark
 }
 
+test "a table is narrow for as long as its last rank fits" {
+  capacity = each(max_narrow_capacity, max_narrow_capacity + 1)
+  var summary = Summary.new(capacity)
+  expect summary.table.wide.is_empty() == (first_rank + capacity - 1 <= u16.max_value())
+
+  summary.record_all(List.filled_by(capacity, at => Fault(at)))
+  last = Fault(capacity - 1)
+  expect summary.estimate(last) == Estimate { fault: last, count: 1, error: 0 }
+}
+
 fn Summary.taken(self) -> [Counter] { @counters[first_rank..first_rank + @tracked()] }
 
 // Returns how many slots a lookup reads to find each tracked fault.
@@ -210,5 +227,6 @@ fn Summary.check_table(self) {
     }
   }
 
-  expect @table.ranks.count(rank => rank != no_rank) == @tracked()
+  in_narrow = @table.narrow.count(rank => rank != no_rank)
+  expect in_narrow + @table.wide.count(rank => rank != no_rank) == @tracked()
 }

@@ -21,7 +21,17 @@ type Shortcut {
 // A limit that no victim is before. A hit's victim is rank 0, which is.
 const closed: Rank = 1
 
+// The shortcut is compiled twice, so that the copy in the caller's loop is just for a narrow table.
 inline fn Summary.count_alarm(edit self, fault: Fault, home: Slot) {
+  if @table.is_narrow_at(home) { @try_shortcut(fault, home) } else { @count_wide(fault, home) }
+}
+
+fn Summary.count_wide(edit self, fault: Fault, home: Slot) {
+  hint.no_inline()
+  @try_shortcut(fault, home)
+}
+
+inline fn Summary.try_shortcut(edit self, fault: Fault, home: Slot) {
   found = @table.get(home)
   behind = @counters[Int(found) + 1].count
   @counters[no_rank].fault = fault
@@ -34,9 +44,7 @@ inline fn Summary.count_alarm(edit self, fault: Fault, home: Slot) {
   mask = u32.wrap((Int(found) - Int(no_rank) - 1) >> 32)
   victim = @victim & mask
   emptied = @counters[@victim].entry & mask
-  if victim >= @shortcut.victim_limit or emptied >= @table.ranks.size {
-    return @take_over(fault, home)
-  }
+  if victim >= @shortcut.victim_limit or emptied >= passed_mark { return @take_over(fault, home) }
 
   @victim = @victim -% mask  // This adds one for a takeover.
   rank = max(found, victim)

@@ -77,6 +77,18 @@ fn check_against_plain(summary: Summary, faults: [Fault]) {
   check(ranking == plain.ranking, "the plain version ranks the faults differently")
 }
 
+// Past 65,533 counters, the lookup keeps its ranks in 32 bits.
+fn check_large_summaries() {
+  faults = alarms_of(:plant)
+  part = faults[..2_000_000]
+  for capacity in [65_533, 65_534, 200_000] {
+    var summary = Summary.new(capacity)
+    summary.record_all(part[..1_000_000])
+    for fault in part[1_000_000..] { summary.record(fault) }
+    check_against_plain(summary, part)
+  }
+}
+
 fn per_alarm(time: Duration) -> Text {
   "{(time.float_seconds() * 1e9 / F64(alarms)).to_fixed(1)} ns"
 }
@@ -99,4 +111,6 @@ fn main() {
       "{stream.name}: record_all {per_alarm(middle - start)}, record {per_alarm(end - middle)}"
     )
   }
+
+  check_large_summaries()
 }
