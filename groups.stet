@@ -51,18 +51,22 @@ fn Summary.promote(edit self, rank: Rank) {
   @counters[front].count = count + 1
   @victim += Rank(front == @victim)
 
-  behind = @counters[Int(front) + 1].group
+  group_behind = @counters[Int(front) + 1].group
   if @counters[Int(front) - 1].count == count + 1 {
     @counters[front].group = higher
-    if behind == group { @groups[group].front = front + 1 } else { @release_group(group, behind) }
-  } else if behind == group {
+    if group_behind == group {
+      @groups[group].front = front + 1
+    } else {
+      @release_group(group, group_behind)
+    }
+  } else if group_behind == group {
     @counters[front].group = @add_group_above(group, front)
   } else {
     @groups[group].front = front  // It's alone, so its group goes up with it.
   }
 
   // If that was the lowest group's last counter, takeovers start again at the new lowest's front.
-  if behind == ring_end { @victim = @groups[@groups[ring_end].higher].front }
+  if group_behind == ring_end { @victim = @groups[@groups[ring_end].higher].front }
   @update_shortcut(front)
 }
 

@@ -32,7 +32,8 @@ pub data Leader {
   is_certain: Bool,
 }
 
-// An index into Summary.counters.
+// An index into Summary.counters, which holds a ceiling, the stand-in, another ceiling, the real
+// counters and a floor.
 type Rank = u32
 
 // What an empty slot of the table holds. The counter there is a stand-in (shortcut.stet).
@@ -53,7 +54,7 @@ type Counter {
   entry: Entry = no_slot,
 }
 
-// These stand at the two ends of the counters, so that each has a neighbor on both sides.
+// With these, the stand-in and every real counter have a neighbor on both sides.
 const ceiling = Counter { count: Int.max_value() - 1 }
 const floor = Counter { count: -1 }
 

@@ -33,12 +33,13 @@ fn Summary.count_wide(edit self, fault: Fault, home: Slot) {
 
 inline fn Summary.try_shortcut(edit self, fault: Fault, home: Slot) {
   found = @table.get(home)
-  behind = @counters[Int(found) + 1].count
-  @counters[no_rank].fault = fault
+  count_behind = @counters[Int(found) + 1].count
+  @counters[no_rank].fault = fault  // So an empty slot matches.
   if @counters[found].fault != fault { return @search_and_count(fault, home) }
 
   count = @counters[found].count
-  if behind == count or @counters[Int(found) - 1].count <= count + 1 { return @promote(found) }
+  stays_alone = count_behind != count and @counters[Int(found) - 1].count > count + 1
+  if not stays_alone { return @promote(found) }
 
   // The mask is all ones for a takeover, and 0 for a hit.
   mask = u32.wrap((Int(found) - Int(no_rank) - 1) >> 32)
@@ -61,6 +62,7 @@ inline fn Summary.try_shortcut(edit self, fault: Fault, home: Slot) {
 // The next group has to have two counters. A hit could take a single one higher, with its group,
 // and that wouldn't be noticed here.
 inline fn Summary.update_shortcut(edit self, raised: Rank) {
+  // If it's open, it stays right until the lowest group ends or the next is down to one counter.
   if raised < @shortcut.victim_limit and Int(raised) + 2 != @victim { return }
 
   lowest_count = @counters[@victim].count
