@@ -29,7 +29,8 @@ fault 422: 3 to 4 times
 ```
 
 A fault is any 64-bit code of yours. To be sure of catching every fault that makes up more than 1/n
-of the alarms, use n counters. Each takes 128 bytes, and no error is ever above `alarms / n`.
+of the alarms, use n counters. Each takes about 85 to 128 bytes (106 with 4,096 counters), and no
+error is ever above `alarms / n`.
 
 | Call | What it does |
 |-|-|
@@ -59,7 +60,7 @@ $ tmp/demo --top 5
 5  line 6 pasteurizer, sensor 16: jam             405,802    911  certain
 
 No untracked fault has more than 3,056.
-Counting took 314 ms.
+Counting took 276 ms.
 ```
 
 The last three are worn parts. Try `--counters 30` to see places that are in doubt, and `--help` for
@@ -69,21 +70,32 @@ the other options.
 
 The counters are ranked by count in one flat array. Those with equal counts stand side by side and
 share a group, and the groups are linked in order by index (groups.stet). So a count goes up by one
-swap and a few links, and the leaders need no sorting. Faults are found by a sparse hash table whose
-chains run through the counters (lookup.stet).
+swap and a few links, and the leaders need no sorting. Faults are found by a sparse hash table of
+ranks (lookup.stet). Nearly nine in ten of the plant's alarms either raise a counter that ties with
+no other, or take over the next smallest one. A shortcut counts both kinds by the same instructions,
+so the processor needn't guess which is coming (shortcut.stet).
 
 These are nanoseconds for each alarm, over twenty million alarms with 4,096 counters, on one core of
-a Xeon server. test/full_size.stet prints them.
+a shared Xeon server, which is up to twice as slow when it's busy. test/full_size.stet prints them.
 
 | Stream | `record_all` | `record` |
 |-|-:|-:|
-| The demo's plant | 15 | 18 |
-| A million equally likely faults | 11 | 11 |
-| 4,097 faults in turn, so that every alarm takes over a counter | 16 | 11 |
-| 4,096 equally likely faults | 9 | 11 |
-| One fault | 5 | 5 |
+| The demo's plant | 11 | 12 |
+| A million equally likely faults | 10 | 10 |
+| 4,097 faults in turn, so that every alarm takes over a counter | 11 | 10 |
+| 4,096 equally likely faults, which tie and so miss the shortcut | 21 | 21 |
+| One fault | 7 | 6 |
 
-A summary that outgrows the processor's cache is slower: about 50 ns with a million counters.
+A summary that outgrows the processor's cache is slower: with a million counters, the plant takes 55
+to 70 ns.
+
+bench/load.stet times ten rounds of the plant's alarms, with reports along the way, in about 2.1 s.
+package.counts has its branch counts, which make callers' builds 2 to 3% faster. After a change to
+the hot code, take them again:
+
+```text
+$ stet build bench/load.stet -o tmp/load --profile --for-package -- tmp/load
+```
 
 ## What's proved and what's tested
 
@@ -100,6 +112,8 @@ proved yet.
 laws.stet states the first three as tested claims. tests/rules.tests checks all five after every
 alarm, against a plain version and the true counts, on generated streams and on every stream of seven
 alarms from four faults. test/full_size.stet checks all but the fourth on each of the streams above.
-Constant time is only measured, apart from a test that patterned codes don't make long chains.
+tests/same_as_plain.tests and test/full_size.stet also compare whole rankings, down to the order of
+ties, with a plain version (tests/plain.stet). Constant time is only measured, apart from a test that
+patterned codes don't make long probes.
 
 **Checked at run time:** the capacity's range, array indexes and overflow. A failed check panics.
