@@ -90,12 +90,6 @@ A summary that outgrows the processor's cache is slower: with a million counters
 to 70 ns.
 
 bench/load.stet times ten rounds of the plant's alarms, with reports along the way, in about 2.1 s.
-package.counts has its branch counts, which make callers' builds 2 to 3% faster. After a change to
-the hot code, take them again:
-
-```text
-$ stet build bench/load.stet -o tmp/load --profile --for-package -- tmp/load
-```
 
 ## What's proved and what's tested
 

@@ -42,8 +42,6 @@ fn starting_groups(capacity: Capacity) -> (List<Group>, GroupId) {
 
 // Adds one to the count of the fault at `rank`, which moves to the front of its group first.
 fn Summary.promote(edit self, rank: Rank) {
-  hint.no_inline()
-
   Counter { count, group, .. } = @counters[rank]
   Group { front: kept_front, higher } = @groups[group]
   front = if rank >= @victim { @victim } else { kept_front }

@@ -4,8 +4,6 @@
 
 pub module
 
-import hint
-
 part groups, lookup, shortcut
 
 // The code of a kind of fault. Every value is allowed.
@@ -125,15 +123,11 @@ pub fn Summary.record_all(edit self, faults: [Fault]) {
 
 // Counts any alarm, without the shortcut.
 fn Summary.search_and_count(edit self, fault: Fault, home: Slot) {
-  hint.no_inline()
-
   if @find(fault, home) is some(rank) { @promote(rank) } else { @take_over(fault, home) }
 }
 
 // Counts an alarm whose fault isn't tracked.
 fn Summary.take_over(edit self, fault: Fault, home: Slot) {
-  hint.no_inline()
-
   rank = @victim
   @leave_table(@counters[rank].entry)
   @enter_table(rank, home)
