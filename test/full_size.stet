@@ -1,12 +1,15 @@
 // Checks the rules at SPEC.md's size, against an exact count of each of the million faults and
 // against the plain version, and prints how long an alarm takes.
-import plantfaults { Fault, Summary }
+import plantfaults { Capacity, Fault, Summary }
 import random
 import ../demo/plant { Plant, kinds_of_fault }
 import ../tests/plain { PlainSummary }
 
 const alarms = 20_000_000
 const counters = 4096
+
+// The plain version is slow, so only the plant's stream is compared with it to the end.
+const short_run = 2_000_000
 
 type Stream =
   | plant      // the demo's
@@ -70,22 +73,22 @@ fn check_leaders(summary: Summary, truth: [Int]) {
   }
 }
 
-fn check_against_plain(summary: Summary, faults: [Fault]) {
-  var plain = PlainSummary.new(summary.capacity)
+// Gives a summary half of the alarms as a batch, and the rest one at a time.
+fn check_against_plain(capacity: Capacity, faults: [Fault]) {
+  var summary = Summary.new(capacity), plain = PlainSummary.new(capacity)
+  summary.record_all(faults[..faults.size / 2])
+  for fault in faults[faults.size / 2..] { summary.record(fault) }
   for fault in faults { plain.record(fault) }
-  ranking = summary.leaders(summary.capacity).map(leader => leader.estimate)
+
+  ranking = summary.leaders(capacity).map(leader => leader.estimate)
   check(ranking == plain.ranking, "the plain version ranks the faults differently")
 }
 
 // Past 65,533 counters, the lookup keeps its ranks in 32 bits.
 fn check_large_summaries() {
   faults = alarms_of(:plant)
-  part = faults[..2_000_000]
   for capacity in [65_533, 65_534, 200_000] {
-    var summary = Summary.new(capacity)
-    summary.record_all(part[..1_000_000])
-    for fault in part[1_000_000..] { summary.record(fault) }
-    check_against_plain(summary, part)
+    check_against_plain(capacity, faults.first_items(short_run))
   }
 }
 
@@ -106,7 +109,10 @@ fn main() {
 
     check(batched.leaders(counters) == single.leaders(counters), "a batch was counted differently")
     check_rules(batched, faults)
-    check_against_plain(batched, faults)
+    check_against_plain(
+      counters,
+      faults.first_items(if stream is :plant { alarms } else { short_run }),
+    )
     Console.print(
       "{stream.name}: record_all {per_alarm(middle - start)}, record {per_alarm(end - middle)}"
     )
