@@ -29,7 +29,7 @@ fault 422: 3 to 4 times
 ```
 
 A fault is any 64-bit code of yours. To be sure of catching every fault that makes up more than 1/n
-of the alarms, use n counters. Each takes about 85 to 128 bytes (106 with 4,096 counters), and no
+of the alarms, use n counters. Each takes up to about 128 bytes (106 with 4,096 counters), and no
 error is ever above `alarms / n`.
 
 | Call | What it does |
@@ -89,7 +89,7 @@ a shared Xeon server, which is up to twice as slow when it's busy. test/full_siz
 A summary that outgrows the processor's cache is slower: with a million counters, the plant takes 55
 to 70 ns.
 
-bench/load.stet times ten rounds of the plant's alarms, with reports along the way, in about 2.1 s.
+bench/load.stet times ten rounds of the plant's alarms, with reports along the way, in about 2.3 s.
 
 ## What's proved and what's tested
 
