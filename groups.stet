@@ -10,14 +10,14 @@
 
 part of plantfaults
 
-// An index into Summary.groups.
+// An index into Ranking.groups.
 type GroupId = u32
 
 // The groups in use are linked in a ring, from the lowest count to the highest. None needs a link
 // down, since the counter behind its last one names the group below. An unused group is linked to
 // the next unused one.
 type Group {
-  front: Rank = no_rank,  // The lowest group's may be out of date. Summary.victim has it.
+  front: Rank = no_rank,  // The lowest group's may be out of date. Ranking.victim has it.
   higher: GroupId = ring_end,
 }
 
@@ -41,7 +41,7 @@ fn starting_groups(capacity: Capacity) -> (List<Group>, GroupId) {
 }
 
 // Adds one to the count of the fault at `rank`, which moves to the front of its group first.
-fn Summary.promote(edit self, rank: Rank) {
+fn Ranking.promote(edit self, rank: Rank) {
   Counter { count, group, .. } = @counters[rank]
   Group { front: kept_front, higher } = @groups[group]
   front = if rank >= @victim { @victim } else { kept_front }
@@ -69,21 +69,21 @@ fn Summary.promote(edit self, rank: Rank) {
 }
 
 // Swaps the faults of two counters in the same group.
-inline fn Summary.trade_faults(edit self, one: Rank, other: Rank) {
+inline fn Ranking.trade_faults(edit self, one: Rank, other: Rank) {
   first = @counters[one]
   second = @counters[other]
   @receive_fault(one, second)
   @receive_fault(other, first)
 }
 
-inline fn Summary.receive_fault(edit self, rank: Rank, from: Counter) {
+inline fn Ranking.receive_fault(edit self, rank: Rank, from: Counter) {
   edit counter = @counters[rank]
   (counter.fault, counter.error, counter.entry) = (from.fault, from.error, from.entry)
   @table.set(slot_of(from.entry), rank)
 }
 
 // Splits the counter at `front` off from its group, into a new one, and returns that.
-inline fn Summary.add_group_above(edit self, lower: GroupId, front: Rank) -> GroupId {
+inline fn Ranking.add_group_above(edit self, lower: GroupId, front: Rank) -> GroupId {
   id = @spare_group
   @spare_group = @groups[id].higher
 
@@ -92,7 +92,7 @@ inline fn Summary.add_group_above(edit self, lower: GroupId, front: Rank) -> Gro
   id
 }
 
-inline fn Summary.release_group(edit self, id: GroupId, lower: GroupId) {
+inline fn Ranking.release_group(edit self, id: GroupId, lower: GroupId) {
   @groups[lower].higher = @groups[id].higher
   @groups[id].higher = @spare_group
   @spare_group = id

@@ -77,7 +77,7 @@ inline fn Table.prefetch(self, slot: Slot) {
   if @is_narrow_at(slot) { @narrow.prefetch(slot) } else { @wide.prefetch(slot) }
 }
 
-inline fn Summary.find(self, fault: Fault, home: Slot) -> Rank? {
+inline fn Ranking.find(self, fault: Fault, home: Slot) -> Rank? {
   var slot = home
   while @table.get(slot) != no_rank {
     rank = @table.get(slot)
@@ -89,7 +89,7 @@ inline fn Summary.find(self, fault: Fault, home: Slot) -> Rank? {
 }
 
 // Puts a counter in the first empty slot from its fault's home.
-inline fn Summary.enter_table(edit self, rank: Rank, home: Slot) {
+inline fn Ranking.enter_table(edit self, rank: Rank, home: Slot) {
   var slot = home
   while @table.get(slot) != no_rank {
     @counters[@table.get(slot)].entry |= passed_mark
@@ -101,7 +101,7 @@ inline fn Summary.enter_table(edit self, rank: Rank, home: Slot) {
 }
 
 // Takes a counter out of the table. Those that probed past it move back, to stay within reach.
-inline fn Summary.leave_table(edit self, entry: Entry) {
+inline fn Ranking.leave_table(edit self, entry: Entry) {
   var hole = slot_of(entry), slot = hole + 1
   while entry >= passed_mark and @table.get(slot) != no_rank {
     rank = @table.get(slot)

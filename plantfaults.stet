@@ -4,7 +4,7 @@
 
 pub module
 
-part groups, lookup, shortcut
+part ranking, groups, lookup, shortcut
 
 // The code of a kind of fault. Every value is allowed.
 pub type Fault = u64
@@ -30,63 +30,17 @@ pub data Leader {
   is_certain: Bool,
 }
 
-// An index into Summary.counters, which holds a ceiling, the stand-in, another ceiling, the real
-// counters and a floor.
-type Rank = u32
-
-// What an empty slot of the table holds. The counter there is a stand-in (shortcut.stet).
-const no_rank: Rank = 1
-
-// The rank of the highest count.
-const first_rank: Rank = 3
-
-// One can be added to any count, so the shortcut needs no test for overflow.
-type Count = Int where it < Int.max_value()
-
-// One whose count is 0 is vacant, and has no fault yet.
-type Counter {
-  fault: Fault = 0,
-  count: Count = 0,
-  error: Int = 0,
-  group: GroupId = ring_end,
-  entry: Entry = no_slot,
-}
-
-// With these, the stand-in and every real counter have a neighbor on both sides.
-const ceiling = Counter { count: Int.max_value() - 1 }
-const floor = Counter { count: -1 }
-
-// No list here changes its size after `new`.
+// A fixed number of counters, and the faults that they track.
 pub type Summary {
   pub readonly capacity: Capacity,
   pub readonly alarms: Int,  // how many have been recorded
-  counters: List<Counter>,   // from the highest count to the lowest
-  victim: Rank,              // the lowest group's front, which is the next counter to be taken over
-  groups: List<Group>,
-  spare_group: GroupId,  // the first of the unused groups
-  table: Table,
-  shortcut: Shortcut,
+  ranking: Ranking,
 }
 
 // Returns an empty summary, with all the memory that it will ever use. The seed only affects speed:
 // pass a random one if someone could choose the faults' codes so as to slow the lookup down.
 pub fn Summary.new(capacity: Capacity, seed: u64 = 0) -> Summary {
-  var counters = List.filled(first_rank + capacity + 1, Counter { group: first_group })
-  counters[..first_rank].fill(ceiling)
-  counters[no_rank] = Counter {}
-  counters[first_rank + capacity] = floor
-
-  (groups, spare_group) = starting_groups(capacity)
-  Summary {
-    capacity,
-    alarms: 0,
-    counters,
-    victim: first_rank,
-    groups,
-    spare_group,
-    table: Table.new(capacity, seed, capacity <= max_narrow_capacity),
-    shortcut: Shortcut {},
-  }
+  Summary { capacity, alarms: 0, ranking: Ranking.new(capacity, seed) }
 }
 
 // Counts one alarm. If its fault isn't tracked, it takes over a counter with the smallest count,
@@ -96,7 +50,7 @@ pub inline fn Summary.record(edit self, fault: Fault) {
   claim never frees
 
   @alarms += 1
-  @count_alarm(fault, @table.home_of(fault))
+  @ranking.count_alarm(fault, @ranking.table.home_of(fault))
 }
 
 // How many alarms `record_all` hashes before it counts them.
@@ -113,37 +67,22 @@ pub fn Summary.record_all(edit self, faults: [Fault]) {
   var homes = [no_slot; lookahead]
   for chunk in faults.chunks(lookahead) {
     for at, fault in chunk {
-      homes[at] = @table.home_of(fault)
-      @table.prefetch(homes[at])
+      homes[at] = @ranking.table.home_of(fault)
+      @ranking.table.prefetch(homes[at])
     }
 
-    for at, fault in chunk { @count_alarm(fault, homes[at]) }
+    for at, fault in chunk { @ranking.count_alarm(fault, homes[at]) }
   }
-}
-
-// Counts any alarm, without the shortcut.
-fn Summary.search_and_count(edit self, fault: Fault, home: Slot) {
-  if @find(fault, home) is some(rank) { @promote(rank) } else { @take_over(fault, home) }
-}
-
-// Counts an alarm whose fault isn't tracked.
-fn Summary.take_over(edit self, fault: Fault, home: Slot) {
-  rank = @victim
-  @leave_table(@counters[rank].entry)
-  @enter_table(rank, home)
-  @counters[rank].fault = fault
-  @counters[rank].error = @counters[rank].count
-  @promote(rank)
 }
 
 // Returns what's known of a fault, or none if it isn't tracked.
 pub fn Summary.estimate(self, fault: Fault) -> Estimate? {
-  @counters[try @find(fault, @table.home_of(fault))].estimate()
+  @ranking.counters[try @ranking.find(fault, @ranking.table.home_of(fault))].estimate()
 }
 
 // Returns the most times that any untracked fault can have occurred. It's the smallest count, so no
 // error is above it, and it's never above `alarms / capacity`.
-pub fn Summary.untracked_at_most(self) -> Int { @counters[@victim].count }
+pub fn Summary.untracked_at_most(self) -> Int { @ranking.counters[@ranking.victim].count }
 
 // Returns the faults with the highest counts, highest first. There are fewer than `limit` only if
 // fewer are tracked. It takes time in proportion to the list's size, since the counters are already
@@ -151,12 +90,12 @@ pub fn Summary.untracked_at_most(self) -> Int { @counters[@victim].count }
 pub fn Summary.leaders(self, limit: Size) -> List<Leader> {
   listed = min(limit, @tracked())
   unlisted_at_most = if listed < @capacity {
-    @counters[first_rank + listed].count
+    @ranking.counters[first_rank + listed].count
   } else {
     @untracked_at_most()
   }
 
-  @counters[first_rank..first_rank + listed].map(counter => {
+  @ranking.counters[first_rank..first_rank + listed].map(counter => {
     estimate = counter.estimate()
     Leader { estimate, is_certain: estimate.at_least() >= unlisted_at_most }
   })
@@ -164,7 +103,5 @@ pub fn Summary.leaders(self, limit: Size) -> List<Leader> {
 
 // Returns how many faults have a counter.
 pub fn Summary.tracked(self) -> Int {
-  if @untracked_at_most() == 0 { Int(@victim - first_rank) } else { @capacity }
+  if @untracked_at_most() == 0 { Int(@ranking.victim - first_rank) } else { @capacity }
 }
-
-fn Counter.estimate(self) -> Estimate { Estimate { fault: @fault, count: @count, error: @error } }

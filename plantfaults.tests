@@ -6,7 +6,9 @@ fn summary_of(capacity: Capacity, faults: [Fault]) -> Summary {
 
 // Only a large summary gets a wide table by itself.
 fn summary_with_table(capacity: Capacity, seed: u64, is_narrow: Bool) -> Summary {
-  Summary { ..Summary.new(capacity), table: Table.new(capacity, seed, is_narrow) }
+  var summary = Summary.new(capacity)
+  summary.ranking.table = Table.new(capacity, seed, is_narrow)
+  summary
 }
 
 test "an empty summary tracks nothing, not even fault 0" {
@@ -78,25 +80,27 @@ test "the shortcut counts an alarm just as the general path does" (
   var quick = summary_with_table(capacity, 0, is_narrow), general = copy quick
   for fault in faults {
     quick.record(fault)
-    general.search_and_count(fault, general.table.home_of(fault))
-    expect quick.taken() == general.taken() and quick.table == general.table
+    general.ranking.search_and_count(fault, general.ranking.table.home_of(fault))
+    expect quick.taken() == general.taken() and quick.ranking.table == general.ranking.table
   }
 }
 
 test "the shortcut opens for takeovers once the next group has two counters" {
-  expect summary_of(5, [1]).shortcut.victim_limit == closed
-  expect summary_of(5, [1, 2]).shortcut.victim_limit != closed
-  expect summary_of(5, [1, 2, 1]).shortcut.victim_limit == closed
+  expect summary_of(5, [1]).ranking.shortcut.victim_limit == closed
+  expect summary_of(5, [1, 2]).ranking.shortcut.victim_limit != closed
+  expect summary_of(5, [1, 2, 1]).ranking.shortcut.victim_limit == closed
 }
 
 // Expects an open shortcut to be up to date.
 fn Summary.check_shortcut(self) {
-  if @shortcut.victim_limit == closed { return }
-  lowest = @counters[@victim]
-  expect @shortcut.victim_limit == first_rank + @capacity - 1
-  expect @shortcut.next_group == @groups[lowest.group].higher
-  expect @counters[no_rank].count == lowest.count
-  expect @counters[@victim - 2..@victim].all(counter => counter.count == lowest.count + 1)
+  if @ranking.shortcut.victim_limit == closed { return }
+  lowest = @ranking.counters[@ranking.victim]
+  expect @ranking.shortcut.victim_limit == first_rank + @capacity - 1
+  expect @ranking.shortcut.next_group == @ranking.groups[lowest.group].higher
+  expect @ranking.counters[no_rank].count == lowest.count
+  expect @ranking.counters[@ranking.victim - 2..@ranking.victim].all(
+    counter => counter.count == lowest.count + 1
+  )
 }
 
 test "there are enough groups for every counter to have a different count" {
@@ -106,31 +110,33 @@ test "there are enough groups for every counter to have a different count" {
   }
 
   summary.check_groups()
-  expect summary.spare_group == ring_end
+  expect summary.ranking.spare_group == ring_end
 }
 
 // Walks the ring from the bottom, and expects its groups to cover the counters exactly.
 fn Summary.check_groups(self) {
-  var seen = Set<GroupId>(), end = first_rank + @capacity, id = @groups[ring_end].higher
-  expect @counters[end] == floor and @counters[first_rank - 1] == ceiling
+  var seen = Set<GroupId>(), end = first_rank + @capacity, id = @ranking.groups[ring_end].higher
+  expect @ranking.counters[end] == floor and @ranking.counters[first_rank - 1] == ceiling
   while id != ring_end {
-    front = if seen.is_empty() { @victim } else { @groups[id].front }
-    count = @counters[front].count
-    expect not seen.has(id) and front < end and count > @counters[end].count
-    expect @counters[front..end].all(counter => counter.group == id and counter.count == count)
+    front = if seen.is_empty() { @ranking.victim } else { @ranking.groups[id].front }
+    count = @ranking.counters[front].count
+    expect not seen.has(id) and front < end and count > @ranking.counters[end].count
+    expect @ranking.counters[front..end].all(
+      counter => counter.group == id and counter.count == count
+    )
 
     seen.add(id)
-    (end, id) = (front, @groups[id].higher)
+    (end, id) = (front, @ranking.groups[id].higher)
   }
 
   expect end == first_rank
 
   // Every other group is spare, so none has leaked.
-  id = @spare_group
+  id = @ranking.spare_group
   while id != ring_end {
     expect not seen.has(id)
     seen.add(id)
-    id = @groups[id].higher
+    id = @ranking.groups[id].higher
   }
 
   expect seen.size == @capacity
@@ -151,10 +157,10 @@ test "a batch is counted just as its alarms are one by one" (
 // Chance seldom gives two faults one home, so this picks ten that share three homes. Those are the
 // last three, so that probes run into each other and on past the homes.
 fn Summary.colliding_faults(self) -> List<Fault> {
-  last_home = 1 << (64 - @table.shift)
+  last_home = 1 << (64 - @ranking.table.shift)
   var faults = List<Fault>(), fault = Fault(0)
   while faults.size < 10 {
-    if @table.home_of(fault) == last_home - faults.size % 3 { faults.push(fault) }
+    if @ranking.table.home_of(fault) == last_home - faults.size % 3 { faults.push(fault) }
     fault += 1
   }
 
@@ -202,31 +208,32 @@ test "the last slot of the largest summary can be numbered, and marked" {
 test "a table is narrow for as long as its last rank fits" {
   capacity = each(max_narrow_capacity, max_narrow_capacity + 1)
   var summary = Summary.new(capacity)
-  expect summary.table.wide.is_empty() == (first_rank + capacity - 1 <= u16.max_value())
+  expect summary.ranking.table.wide.is_empty() == (first_rank + capacity - 1 <= u16.max_value())
 
   summary.record_all(List.filled_by(capacity, at => Fault(at)))
   last = Fault(capacity - 1)
   expect summary.estimate(last) == Estimate { fault: last, count: 1, error: 0 }
 }
 
-fn Summary.taken(self) -> [Counter] { @counters[first_rank..first_rank + @tracked()] }
+fn Summary.taken(self) -> [Counter] { @ranking.counters[first_rank..first_rank + @tracked()] }
 
 // Returns how many slots a lookup reads to find each tracked fault.
 fn Summary.probe_lengths(self) -> List<Int> {
-  @taken().map(counter => Int(slot_of(counter.entry) - @table.home_of(counter.fault)) + 1)
+  @taken().map(counter => Int(slot_of(counter.entry) - @ranking.table.home_of(counter.fault)) + 1)
 }
 
 // Expects the table to hold just the tracked faults, with a mark on each that a lookup has to pass.
 fn Summary.check_table(self) {
   for at, counter in @taken() {
     slot = slot_of(counter.entry)
-    expect @table.get(slot) == first_rank + at and @table.home_of(counter.fault) <= slot
-    for passed in @table.home_of(counter.fault)..slot {
-      rank = @table.get(Slot(passed))
-      expect rank != no_rank and @counters[rank].entry >= passed_mark
+    expect @ranking.table.get(slot) == first_rank + at
+      and @ranking.table.home_of(counter.fault) <= slot
+    for passed in @ranking.table.home_of(counter.fault)..slot {
+      rank = @ranking.table.get(Slot(passed))
+      expect rank != no_rank and @ranking.counters[rank].entry >= passed_mark
     }
   }
 
-  in_narrow = @table.narrow.count(rank => rank != no_rank)
-  expect in_narrow + @table.wide.count(rank => rank != no_rank) == @tracked()
+  in_narrow = @ranking.table.narrow.count(rank => rank != no_rank)
+  expect in_narrow + @ranking.table.wide.count(rank => rank != no_rank) == @tracked()
 }

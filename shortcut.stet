@@ -23,13 +23,13 @@ const closed: Rank = 1
 
 // The shortcut is compiled twice, so that the copy for a narrow table needn't ask about its width
 // again. That's about 2% faster than one copy.
-inline fn Summary.count_alarm(edit self, fault: Fault, home: Slot) {
+inline fn Ranking.count_alarm(edit self, fault: Fault, home: Slot) {
   if @table.is_narrow_at(home) { @try_shortcut(fault, home) } else { @count_wide(fault, home) }
 }
 
-fn Summary.count_wide(edit self, fault: Fault, home: Slot) { @try_shortcut(fault, home) }
+fn Ranking.count_wide(edit self, fault: Fault, home: Slot) { @try_shortcut(fault, home) }
 
-inline fn Summary.try_shortcut(edit self, fault: Fault, home: Slot) {
+inline fn Ranking.try_shortcut(edit self, fault: Fault, home: Slot) {
   found = @table.get(home)
   count_behind = @counters[Int(found) + 1].count
   @counters[no_rank].fault = fault  // So an empty slot matches.
@@ -59,7 +59,7 @@ inline fn Summary.try_shortcut(edit self, fault: Fault, home: Slot) {
 //
 // The next group has to have two counters. A hit could take a single one higher, with its group,
 // and that wouldn't be noticed here.
-inline fn Summary.update_shortcut(edit self, raised: Rank) {
+inline fn Ranking.update_shortcut(edit self, raised: Rank) {
   // If it's open, it stays right until the lowest group ends or the next is down to one counter.
   if raised < @shortcut.victim_limit and Int(raised) + 2 != @victim { return }
 
@@ -67,7 +67,7 @@ inline fn Summary.update_shortcut(edit self, raised: Rank) {
   second = @counters[Int(@victim) - 2]
   @counters[no_rank].count = lowest_count
   @shortcut = if @victim >= first_rank + 2 and second.count == lowest_count + 1 {
-    Shortcut { victim_limit: Rank(first_rank + @capacity - 1), next_group: second.group }
+    Shortcut { victim_limit: Rank(@counters.size - 2), next_group: second.group }
   } else {
     Shortcut {}
   }

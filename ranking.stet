@@ -1,0 +1,74 @@
+// The counters behind a Summary, and the general way to count an alarm.
+
+part of plantfaults
+
+// An index into Ranking.counters, which holds a ceiling, the stand-in, another ceiling, the real
+// counters and a floor.
+type Rank = u32
+
+// What an empty slot of the table holds. The counter there is a stand-in (shortcut.stet).
+const no_rank: Rank = 1
+
+// The rank of the highest count.
+const first_rank: Rank = 3
+
+// One can be added to any count, so the shortcut needs no test for overflow.
+type Count = Int where it < Int.max_value()
+
+// One whose count is 0 is vacant, and has no fault yet.
+type Counter {
+  fault: Fault = 0,
+  count: Count = 0,
+  error: Int = 0,
+  group: GroupId = ring_end,
+  entry: Entry = no_slot,
+}
+
+// With these, the stand-in and every real counter have a neighbor on both sides.
+const ceiling = Counter { count: Int.max_value() - 1 }
+const floor = Counter { count: -1 }
+
+fn Counter.estimate(self) -> Estimate { Estimate { fault: @fault, count: @count, error: @error } }
+
+// No list here changes its size after `new`. This is a type of its own because its methods each do
+// part of a change, and a claim on Summary would have to hold between them.
+type Ranking {
+  counters: List<Counter>,  // from the highest count to the lowest
+  victim: Rank,             // the lowest group's front, which is the next counter to be taken over
+  groups: List<Group>,
+  spare_group: GroupId,  // the first of the unused groups
+  table: Table,
+  shortcut: Shortcut,
+}
+
+fn Ranking.new(capacity: Capacity, seed: u64) -> Ranking {
+  var counters = List.filled(first_rank + capacity + 1, Counter { group: first_group })
+  counters[..first_rank].fill(ceiling)
+  counters[no_rank] = Counter {}
+  counters[first_rank + capacity] = floor
+
+  (groups, spare_group) = starting_groups(capacity)
+  Ranking {
+    counters,
+    victim: first_rank,
+    groups,
+    spare_group,
+    table: Table.new(capacity, seed, capacity <= max_narrow_capacity),
+    shortcut: Shortcut {},
+  }
+}
+
+// Counts any alarm, without the shortcut.
+fn Ranking.search_and_count(edit self, fault: Fault, home: Slot) {
+  if @find(fault, home) is some(rank) { @promote(rank) } else { @take_over(fault, home) }
+}
+
+// Counts an alarm whose fault isn't tracked.
+fn Ranking.take_over(edit self, fault: Fault, home: Slot) {
+  rank = @victim
+  @leave_table(@counters[rank].entry)
+  @enter_table(rank, home)
+  @counters[rank].fault = fault
+  @counters[rank].error = @counters[rank].count
+  @promote(rank)
+}
