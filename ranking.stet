@@ -28,6 +28,8 @@ type Counter {
 const ceiling = Counter { count: Int.max_value() - 1 }
 const floor = Counter { count: -1 }
 
+spec fn floor_rank(counters: [Counter]) -> Int { counters.size - 1 }
+
 fn Counter.estimate(self) -> Estimate { Estimate { fault: @fault, count: @count, error: @error } }
 
 // No list here changes its size after `new`. This is a type of its own because its methods each do
