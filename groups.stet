@@ -30,9 +30,21 @@ const first_group: GroupId = 1
 // Returns all the groups that a summary can need, and the first spare one. No group in use is
 // empty, so it needs one for each counter.
 fn starting_groups(capacity: Capacity) -> (List<Group>, GroupId) {
+  claim result.0.size == capacity + 1
+    and result.1 == if capacity > 1 { first_group + 1 } else { ring_end }
+  claim every id, group in result.0 {
+    group.higher == if id == first_group or id == capacity { Int(ring_end) } else { id + 1 }
+  }
+
   var groups = List.filled(capacity + 1, Group {}), spare = ring_end
   groups[ring_end].higher = first_group
   for id in reverse Int(first_group) + 1..groups.size {
+    invariant spare == if id > capacity { Int(ring_end) } else { id }
+    invariant every other, group in groups {
+      group.higher
+        == if other == ring_end or id <= other < capacity { other + 1 } else { Int(ring_end) }
+    }
+
     groups[id].higher = spare
     spare = GroupId(id)
   }
@@ -46,6 +58,34 @@ fn Ranking.promote(edit self, rank: Rank) {
   Group { front: kept_front, higher } = @groups[group]
   front = if rank >= @victim { @victim } else { kept_front }
   @trade_faults(rank, front)
+  @raise_front(front, count, group, higher)
+  @update_shortcut(front)
+}
+
+// Adds one to the count of a group's front counter, and puts it in the group for its new count.
+inline fn Ranking.raise_front(
+  edit self,
+  front: Rank,
+  count: Count,
+  group: GroupId,
+  higher: GroupId,
+) {
+  proved require @has_sound_groups() and is_front_of(@counters, front, front)
+  proved require count == @counters[front].count and count + 1 < ceiling.count
+  proved require group == @counters[front].group and higher == @groups[group].higher
+  claim never panics
+  claim @counters.size == old @counters.size
+    and @counters == (old @counters).with_item_at(front, Counter {
+      ..(old @counters)[front],
+      count: count + 1,
+      group: @counters[front].group,
+    })
+
+  claim if front + 1 < floor_rank(@counters) { @victim == old @victim + Int(front == old @victim) }
+  claim @has_sound_groups()
+
+  spec before = @counters
+  proof tie_is_counted(before, front, floor_rank(before))
   @counters[front].count = count + 1
   @victim += Rank(front == @victim)
 
@@ -65,7 +105,15 @@ fn Ranking.promote(edit self, rank: Rank) {
 
   // If that was the lowest group's last counter, takeovers start again at the new lowest's front.
   if group_behind == ring_end { @victim = @groups[@groups[ring_end].higher].front }
-  @update_shortcut(front)
+
+  proof ties_after_change(before, @counters, front, floor_rank(before))
+  prove is_in_order(@counters)
+  prove groups_follow_counts(@counters, @groups)
+  prove links_are_right(@counters, @groups)
+  prove is_front_of(@counters, @victim, floor_rank(@counters) - 1)
+  prove fronts_are_right(@counters, @groups, @victim)
+  prove spares_are_linked(@groups, @spares, @spare_group)
+  prove spares_are_unused(@counters, @spares)
 }
 
 // Swaps the faults of two counters in the same group.
@@ -86,6 +134,7 @@ inline fn Ranking.receive_fault(edit self, rank: Rank, from: Counter) {
 inline fn Ranking.add_group_above(edit self, lower: GroupId, front: Rank) -> GroupId {
   id = @spare_group
   @spare_group = @groups[id].higher
+  @spares = proof_only(@spares[..max(@spares.size - 1, 0)])
 
   @groups[id] = Group { front, higher: @groups[lower].higher }
   @groups[lower] = Group { front: front + 1, higher: id }
@@ -96,4 +145,5 @@ inline fn Ranking.release_group(edit self, id: GroupId, lower: GroupId) {
   @groups[lower].higher = @groups[id].higher
   @groups[id].higher = @spare_group
   @spare_group = id
+  @spares = proof_only(@spares + [Int(id)])
 }

@@ -5,7 +5,7 @@
 pub module
 
 part ranking, groups, lookup, shortcut
-part proofs/lookup
+part proofs/groups, proofs/lookup
 
 // The code of a kind of fault. Every value is allowed.
 pub type Fault = u64

@@ -151,7 +151,16 @@ test "a batch is counted just as its alarms are one by one" (
   var summary = Summary.new(capacity)
   summary.record_all(pattern)
   summary.record_all(faults[pattern.size..])
-  expect summary == summary_of(capacity, faults)
+  expect_same_state(summary, summary_of(capacity, faults))
+}
+
+// This compares every field that exists at run time. The proof-only ones rule out `==`.
+fn expect_same_state(one: Summary, other: Summary) {
+  (left, right) = (one.ranking, other.ranking)
+  expect one.capacity == other.capacity and one.alarms == other.alarms
+  expect left.counters == right.counters and left.victim == right.victim
+  expect left.groups == right.groups and left.spare_group == right.spare_group
+  expect left.table == right.table and left.shortcut == right.shortcut
 }
 
 // Chance seldom gives two faults one home, so this picks ten that share three homes. Those are the

@@ -38,16 +38,22 @@ type Ranking {
   counters: List<Counter>,  // from the highest count to the lowest
   victim: Rank,             // the lowest group's front, which is the next counter to be taken over
   groups: List<Group>,
-  spare_group: GroupId,  // the first of the unused groups
+  spare_group: GroupId,          // the first of the unused groups
+  spares: ProofOnly<List<Int>>,  // all of those, from the last to the first
   table: Table,
   shortcut: Shortcut,
 }
 
 fn Ranking.new(capacity: Capacity, seed: u64) -> Ranking {
+  claim result.has_sound_groups()
+
   var counters = List.filled(first_rank + capacity + 1, Counter { group: first_group })
   counters[..first_rank].fill(ceiling)
   counters[no_rank] = Counter {}
   counters[first_rank + capacity] = floor
+  prove every end in first_rank..first_rank + capacity {
+    ties_before(counters, end) == end - first_rank
+  }
 
   (groups, spare_group) = starting_groups(capacity)
   Ranking {
@@ -55,6 +61,7 @@ fn Ranking.new(capacity: Capacity, seed: u64) -> Ranking {
     victim: first_rank,
     groups,
     spare_group,
+    spares: proof_only(range_list(0, capacity - 1).map(at => capacity - at)),
     table: Table.new(capacity, seed, capacity <= max_narrow_capacity),
     shortcut: Shortcut {},
   }
