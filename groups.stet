@@ -54,12 +54,26 @@ fn starting_groups(capacity: Capacity) -> (List<Group>, GroupId) {
 
 // Adds one to the count of the fault at `rank`, which moves to the front of its group first.
 fn Ranking.promote(edit self, rank: Rank) {
+  proved require @is_sound_with(rank) and first_rank <= rank < floor_rank(@counters)
+  proved require @counters[rank].count > 0 or rank == @victim
+  proved require @counters[rank].count + 1 < ceiling.count
+  claim never panics
+  claim @is_sound() and @table.has_shape_of(old @table)
+  claim @rows() == model.raised(old @rows(), rank - first_rank)
+
   Counter { count, group, .. } = @counters[rank]
   Group { front: kept_front, higher } = @groups[group]
   front = if rank >= @victim { @victim } else { kept_front }
+  proof front_is_the_models(@counters, front, rank)
   @trade_faults(rank, front)
+  proof groups_stay_sound(old self, self)
+
+  spec traded = @counters
   @raise_front(front, count, group, higher)
+  spec raised = self
   @update_shortcut(front)
+  proof groups_stay_sound(raised, self)
+  proof table_stays_sound(@table, traded, @counters)
 }
 
 // Adds one to the count of a group's front counter, and puts it in the group for its new count.
@@ -118,6 +132,20 @@ inline fn Ranking.raise_front(
 
 // Swaps the faults of two counters in the same group.
 inline fn Ranking.trade_faults(edit self, one: Rank, other: Rank) {
+  spec before = old @counters
+
+  proved require @table.is_sound(@counters)
+  proved require @table.lists(@counters, one) and @table.lists(@counters, other)
+  claim never panics
+  claim @counters
+    == before
+      .with_item_at(one, before[one].with_fault_of(before[other]))
+      .with_item_at(other, before[other].with_fault_of(before[one]))
+  claim @table.is_sound(@counters) and @table.has_shape_of(old @table)
+  claim every rank in 0..before.size {
+    if old @table.lists(@counters, rank) { @table.lists(@counters, rank) }
+  }
+
   first = @counters[one]
   second = @counters[other]
   @receive_fault(one, second)

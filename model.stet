@@ -128,6 +128,18 @@ pub proof fn smallest_is_at_most_mean(rows: [Row]) {
   sum_bounds(rows, row => row.count, rows[rows.size - 1].count, rows[0].count)
 }
 
+pub proof fn alarm_is_a_hit(rows: [Row], fault: Fault, at: Int) {
+  require has_no_repeats(rows), 0 <= at < rows.size, rows[at].tracks(fault)
+  claim after_alarm(rows, fault) == raised(rows, at)
+}
+
+pub proof fn alarm_is_a_takeover(rows: [Row], fault: Fault, victim: Int) {
+  require rows.size > 0, victim == front_of(rows, rows.size - 1)
+  require every row in rows { not row.tracks(fault) }
+  claim after_alarm(rows, fault) == raised(taken_over(rows, victim, fault), victim)
+  claim front_of(taken_over(rows, victim, fault), victim) == victim
+}
+
 proof fn alarm_keeps_faith(rows: [Row], stream: [Fault], fault: Fault) {
   require is_faithful(rows, stream)
   claim is_faithful(after_alarm(rows, fault), stream + [fault])

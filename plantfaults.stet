@@ -4,8 +4,10 @@
 
 pub module
 
+import ./model { Row }
+
 part ranking, groups, lookup, shortcut
-part proofs/groups, proofs/lookup
+part proofs/ranking, proofs/groups, proofs/lookup
 
 // The code of a kind of fault. Every value is allowed.
 pub type Fault = u64

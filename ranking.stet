@@ -45,7 +45,7 @@ type Ranking {
 }
 
 fn Ranking.new(capacity: Capacity, seed: u64) -> Ranking {
-  claim result.has_sound_groups()
+  claim result.is_sound() and result.rows() == model.replay(capacity, [])
 
   var counters = List.filled(first_rank + capacity + 1, Counter { group: first_group })
   counters[..first_rank].fill(ceiling)
@@ -69,15 +69,34 @@ fn Ranking.new(capacity: Capacity, seed: u64) -> Ranking {
 
 // Counts any alarm, without the shortcut.
 fn Ranking.search_and_count(edit self, fault: Fault, home: Slot) {
-  if @find(fault, home) is some(rank) { @promote(rank) } else { @take_over(fault, home) }
+  proved require @is_ready_for(fault, home)
+  claim never panics
+  claim @has_counted(fault, old self)
+
+  rank = @find(fault, home) else return @take_over(fault, home)
+  proof model.alarm_is_a_hit(@rows(), fault, rank - first_rank)
+  @promote(rank)
 }
 
 // Counts an alarm whose fault isn't tracked.
 fn Ranking.take_over(edit self, fault: Fault, home: Slot) {
+  proved require @is_ready_for(fault, home) and every row in @rows() { not row.tracks(fault) }
+  claim never panics
+  claim @has_counted(fault, old self)
+
   rank = @victim
+  proof front_is_the_models(@counters, rank, floor_rank(@counters) - 1)
+  proof model.alarm_is_a_takeover(@rows(), fault, rank - first_rank)
+
   @leave_table(@counters[rank].entry)
-  @enter_table(rank, home)
+  spec without_victim = @counters
   @counters[rank].fault = fault
   @counters[rank].error = @counters[rank].count
+  proof table_stays_sound(@table, without_victim, @counters)
+  @enter_table(rank, home)
+
+  proof groups_stay_sound(old self, self)
+  prove @table.lists_tracked(@counters, rank)
+  prove @rows() == model.taken_over(old @rows(), rank - first_rank, fault)
   @promote(rank)
 }

@@ -147,3 +147,7 @@ spec fn Ranking.has_groups_of(self, other: Ranking) -> Bool {
       @counters[rank].group == other.counters[rank].group
     }
 }
+
+spec fn Counter.with_fault_of(self, other: Counter) -> Counter {
+  Counter { ..other, count: @count, group: @group }
+}
