@@ -7,7 +7,7 @@ pub module
 import ./model { Row }
 
 part ranking, groups, lookup, shortcut
-part proofs/ranking, proofs/groups, proofs/lookup
+part proofs/ranking, proofs/groups, proofs/lookup, proofs/shortcut
 
 // The code of a kind of fault. Every value is allowed.
 pub type Fault = u64

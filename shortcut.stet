@@ -24,27 +24,52 @@ const closed: Rank = 1
 // The shortcut is compiled twice, so that the copy for a narrow table needn't ask about its width
 // again. That's about 2% faster than one copy.
 inline fn Ranking.count_alarm(edit self, fault: Fault, home: Slot) {
+  proved require @is_ready_for(fault, home)
+  claim never panics
+  claim @has_counted(fault, old self)
+
   if @table.is_narrow_at(home) { @try_shortcut(fault, home) } else { @count_wide(fault, home) }
 }
 
-fn Ranking.count_wide(edit self, fault: Fault, home: Slot) { @try_shortcut(fault, home) }
+fn Ranking.count_wide(edit self, fault: Fault, home: Slot) {
+  proved require @is_ready_for(fault, home)
+  claim never panics
+  claim @has_counted(fault, old self)
+
+  @try_shortcut(fault, home)
+}
 
 inline fn Ranking.try_shortcut(edit self, fault: Fault, home: Slot) {
+  proved require @is_ready_for(fault, home)
+  claim never panics
+  claim @has_counted(fault, old self)
+
   found = @table.get(home)
   count_behind = @counters[Int(found) + 1].count
   @counters[no_rank].fault = fault  // So an empty slot matches.
+  proof groups_stay_sound(old self, self)
+  proof table_stays_sound(@table, old @counters, @counters)
+  prove @rows() == old @rows() and @is_ready_for(fault, home)
   if @counters[found].fault != fault { return @search_and_count(fault, home) }
 
   count = @counters[found].count
   stays_alone = count_behind != count and @counters[Int(found) - 1].count > count + 1
+  proof if found == no_rank {
+    empty_home_is_a_takeover(self, fault)
+  } else {
+    model.alarm_is_a_hit(@rows(), fault, found - first_rank)
+  }
+
   if not stays_alone { return @promote(found) }
 
   // The mask is all ones for a takeover, and 0 for a hit.
   mask = u32.wrap((Int(found) - Int(no_rank) - 1) >> 32)
+  prove mask == if found == no_rank { u32.max_value() } else { 0 }
   victim = @victim & mask
   emptied = @counters[@victim].entry & mask
   if victim >= @shortcut.victim_limit or emptied >= passed_mark { return @take_over(fault, home) }
 
+  spec before = self
   @victim = @victim -% mask  // This adds one for a takeover.
   rank = max(found, victim)
   @table.set(emptied, no_rank)
@@ -53,6 +78,11 @@ inline fn Ranking.try_shortcut(edit self, fault: Fault, home: Slot) {
 
   edit taken = @counters[victim]
   (taken.fault, taken.error, taken.group, taken.entry) = (fault, count, @shortcut.next_group, home)
+  proof if found == no_rank {
+    quick_takeover_counts(before, self, fault, home)
+  } else {
+    quick_hit_counts(before, self, fault, home)
+  }
 }
 
 // Opens or closes the shortcut for takeovers, after the count at `raised` went up without it.
