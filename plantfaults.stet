@@ -18,6 +18,10 @@ pub const max_capacity = 252_645_135
 // A number of counters.
 pub type Capacity = Int where 1 <= it <= max_capacity
 
+// The most alarms that a summary can count, which is nearly 2^63. With one more, a count could tie
+// with the ceiling (ranking.stet).
+const max_alarms = Int.max_value() - 2
+
 // What's known of a tracked fault: it has occurred between `count - error` and `count` times.
 pub data Estimate { fault: Fault, count: Int, error: Int }
 
@@ -36,46 +40,85 @@ pub data Leader {
 // A fixed number of counters, and the faults that they track.
 pub type Summary {
   pub readonly capacity: Capacity,
-  pub readonly alarms: Int,  // how many have been recorded
+  pub readonly alarms: Int,                     // how many have been recorded
+  pub readonly stream: ProofOnly<List<Fault>>,  // all of those, for claims. It takes no memory.
   ranking: Ranking,
 }
+  claim @alarms == @stream.size <= max_alarms
+
+  // What it holds depends only on the capacity and the stream, and not on the seed or the batches.
+  claim @ranking.summarizes(@capacity, @stream)
 
 // Returns an empty summary, with all the memory that it will ever use. The seed only affects speed:
 // pass a random one if someone could choose the faults' codes so as to slow the lookup down.
 pub fn Summary.new(capacity: Capacity, seed: u64 = 0) -> Summary {
-  Summary { capacity, alarms: 0, ranking: Ranking.new(capacity, seed) }
+  claim result.capacity == capacity and result.stream.is_empty()
+  claim never panics
+
+  Summary { capacity, alarms: 0, stream: proof_only([]), ranking: Ranking.new(capacity, seed) }
 }
 
 // Counts one alarm. If its fault isn't tracked, it takes over a counter with the smallest count,
 // and that count becomes its error.
 pub inline fn Summary.record(edit self, fault: Fault) {
+  claim @stream == old @stream + [fault] and @capacity == old @capacity
+  claim never panics except [too_many_alarms]
+  claim if old @alarms < max_alarms { too_many_alarms never called }
+  claim terminates
   claim never allocates
   claim never frees
 
+  if @alarms >= max_alarms { too_many_alarms() }
   @alarms += 1
+  proof next_alarm(@ranking, @capacity, @stream, fault)
   @ranking.count_alarm(fault, @ranking.table.home_of(fault))
+  @stream = proof_only(@stream + [fault])
 }
+
+fn too_many_alarms() -> never { panic("a summary can't count that many alarms") }
 
 // How many alarms `record_all` hashes before it counts them.
 const lookahead = 64
 
 // Counts a batch of alarms, exactly as `record` would one by one, and usually faster.
 pub fn Summary.record_all(edit self, faults: [Fault]) {
+  claim @stream == old @stream + faults and @capacity == old @capacity
+  claim never panics except [too_many_alarms]
+  claim if old @alarms + faults.size <= max_alarms { too_many_alarms never called }
+  claim terminates
   claim never allocates
   claim never frees
 
+  if @alarms > max_alarms - faults.size { too_many_alarms() }
+  @alarms += faults.size
+
   // With the hash done and its slot in the cache, the processor finds out sooner when it has
   // guessed wrong about an alarm.
-  @alarms += faults.size
   var homes = [no_slot; lookahead]
-  for chunk in faults.chunks(lookahead) {
+  for start in 0..faults.size by lookahead {
+    invariant @ranking.summarizes(@capacity, @stream + faults[..min(start, faults.size)])
+
+    chunk = faults[start..].first_items(lookahead)
     for at, fault in chunk {
+      invariant every done in 0..at { homes[done] == @ranking.table.home(chunk[done]) }
+
       homes[at] = @ranking.table.home_of(fault)
       @ranking.table.prefetch(homes[at])
     }
 
-    for at, fault in chunk { @ranking.count_alarm(fault, homes[at]) }
+    spec table = @ranking.table
+    for at, fault in chunk {
+      spec counted = @stream + faults[..start + at]
+
+      invariant @ranking.summarizes(@capacity, counted) and @ranking.table.has_shape_of(table)
+
+      proof next_alarm(@ranking, @capacity, counted, fault)
+      prove counted + [fault] == @stream + faults[..start + at + 1]
+      @ranking.count_alarm(fault, homes[at])
+    }
   }
+
+  @stream = proof_only(@stream + faults)
 }
 
 // Returns what's known of a fault, or none if it isn't tracked.

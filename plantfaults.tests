@@ -214,6 +214,17 @@ test "the last slot of the largest summary can be numbered, and marked" {
   expect max_homes + max_capacity < passed_mark
 }
 
+// No test could record this many, so it starts just short of the limit.
+test "the highest count that's allowed stays below the ceiling" {
+  var summary = summary_of(1, [7])
+  summary.alarms = max_alarms - 2
+  summary.ranking.counters[first_rank].count = max_alarms - 2
+  summary.record(each(7, 8))
+  summary.record_all([8])
+  summary.check_groups()
+  expect summary.estimate(8)?.count == max_alarms and summary.alarms == 9_223_372_036_854_775_805
+}
+
 test "a table is narrow for as long as its last rank fits" {
   capacity = each(max_narrow_capacity, max_narrow_capacity + 1)
   var summary = Summary.new(capacity)

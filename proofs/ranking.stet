@@ -51,6 +51,10 @@ spec fn Ranking.has_counted(self, fault: Fault, before: Ranking) -> Bool {
     and @rows() == model.after_alarm(before.rows(), fault)
 }
 
+spec fn Ranking.summarizes(self, capacity: Capacity, stream: [Fault]) -> Bool {
+  @is_sound() and @rows() == model.replay(capacity, stream)
+}
+
 spec fn Ranking.rows(self) -> [Row] { rows_of(@counters) }
 
 spec fn rows_of(counters: [Counter]) -> [Row] {
@@ -67,6 +71,15 @@ spec fn rows_of(counters: [Counter]) -> [Row] {
 }
 
 spec fn Counter.row(self) -> Row { Row { fault: @fault, count: @count, error: @error } }
+
+proof fn next_alarm(ranking: Ranking, capacity: Capacity, stream: [Fault], fault: Fault) {
+  require ranking.summarizes(capacity, stream), stream.size < max_alarms
+  claim ranking.is_ready_for(fault, Slot(ranking.table.home(fault)))
+  claim model.after_alarm(ranking.rows(), fault) == model.replay(capacity, stream + [fault])
+
+  model.replay_is_faithful(capacity, stream)
+  prove ranking.rows()[0].count <= model.total(ranking.rows())
+}
 
 proof fn front_is_the_models(counters: [Counter], front: Int, rank: Int) {
   require is_in_order(counters), is_front_of(counters, front, rank)
