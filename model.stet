@@ -140,6 +140,21 @@ pub proof fn alarm_is_a_takeover(rows: [Row], fault: Fault, victim: Int) {
   claim front_of(taken_over(rows, victim, fault), victim) == victim
 }
 
+// An alarm's fault gets a row. Another only loses its own to a new fault, and if it's a smallest.
+pub proof fn only_a_smallest_is_lost(rows: [Row], stream: [Fault], fault: Fault) {
+  require is_faithful(rows, stream)
+
+  after = after_alarm(rows, fault)
+  claim any row in after { row.tracks(fault) }
+  claim every lost in rows {
+    if lost.count > 0 and every row in after { not row.tracks(lost.fault) } {
+      lost.count == rows[rows.size - 1].count and every row in rows { not row.tracks(fault) }
+    }
+  }
+
+  unfold after_alarm(rows, fault)
+}
+
 proof fn alarm_keeps_faith(rows: [Row], stream: [Fault], fault: Fault) {
   require is_faithful(rows, stream)
   claim is_faithful(after_alarm(rows, fault), stream + [fault])

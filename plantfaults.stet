@@ -4,6 +4,9 @@
 
 pub module
 
+// A panic would stop the caller's program in the middle of a stream.
+must only panic explicitly
+
 import ./model { Row }
 
 part ranking, groups, lookup, shortcut
@@ -26,7 +29,11 @@ const max_alarms = Int.max_value() - 2
 pub data Estimate { fault: Fault, count: Int, error: Int }
 
 // Returns how many times the fault is known to have occurred.
-pub fn Estimate.at_least(self) -> Int { @count - @error }
+pub fn Estimate.at_least(self) -> Int {
+  claim result == @count - @error
+
+  @count.checked_sub(@error) else panic("no summary gives such an estimate")
+}
 
 // One of the faults with the highest counts.
 pub data Leader {
@@ -49,6 +56,9 @@ pub type Summary {
   // What it holds depends only on the capacity and the stream, and not on the seed or the batches.
   claim @ranking.summarizes(@capacity, @stream)
 
+// A fault's true count, which the claims below compare the summary's answers with.
+pub spec fn Summary.occurrences(self, fault: Fault) -> Int { model.occurrences(@stream, fault) }
+
 // Returns an empty summary, with all the memory that it will ever use. The seed only affects speed:
 // pass a random one if someone could choose the faults' codes so as to slow the lookup down.
 pub fn Summary.new(capacity: Capacity, seed: u64 = 0) -> Summary {
@@ -62,6 +72,17 @@ pub fn Summary.new(capacity: Capacity, seed: u64 = 0) -> Summary {
 // and that count becomes its error.
 pub inline fn Summary.record(edit self, fault: Fault) {
   claim @stream == old @stream + [fault] and @capacity == old @capacity
+  claim @estimate(fault) is not none
+
+  // A fault only loses its counter to an untracked one, when all are taken and none is smaller.
+  claim every other: Fault {
+    if (old self).estimate(other) is some(lost) and @estimate(other) is none {
+      (old self).estimate(fault) is none and old @tracked() == @capacity and every rival: Fault {
+        if (old self).estimate(rival) is some(kept) { lost.count <= kept.count }
+      }
+    }
+  }
+
   claim never panics except [too_many_alarms]
   claim if old @alarms < max_alarms { too_many_alarms never called }
   claim terminates
@@ -73,6 +94,8 @@ pub inline fn Summary.record(edit self, fault: Fault) {
   proof next_alarm(@ranking, @capacity, @stream, fault)
   @ranking.count_alarm(fault, @ranking.table.home_of(fault))
   @stream = proof_only(@stream + [fault])
+  proof rows_are_faithful(old self)
+  proof model.only_a_smallest_is_lost(old @ranking.rows(), old @stream, fault)
 }
 
 fn too_many_alarms() -> never { panic("a summary can't count that many alarms") }
@@ -123,17 +146,96 @@ pub fn Summary.record_all(edit self, faults: [Fault]) {
 
 // Returns what's known of a fault, or none if it isn't tracked.
 pub fn Summary.estimate(self, fault: Fault) -> Estimate? {
+  // A tracked fault's true count is between its count minus its error, and its count.
+  claim if result is some(found) {
+    found.fault == fault and found.count - found.error <= @occurrences(fault) <= found.count
+  }
+
+  // A huge error would make that true of anything, so none is above alarms / counters.
+  claim if result is some(found) { 0 <= found.error * @capacity <= @alarms }
+
+  // A fault with more than alarms / counters occurrences is in the summary.
+  claim if @occurrences(fault) * @capacity > @alarms { result is not none }
+
+  // It's the model's answer.
+  claim (result is not none) == any row in @ranking.rows() { row.tracks(fault) }
+  claim every row in @ranking.rows() {
+    if row.tracks(fault) { result is some(found) and found.row() == row }
+  }
+
+  claim never panics
+  claim terminates
+
+  proof rows_are_faithful(self)
   @ranking.counters[try @ranking.find(fault, @ranking.table.home_of(fault))].estimate()
 }
 
 // Returns the most times that any untracked fault can have occurred. It's the smallest count, so no
 // error is above it, and it's never above `alarms / capacity`.
-pub fn Summary.untracked_at_most(self) -> Int { @ranking.counters[@ranking.victim].count }
+pub fn Summary.untracked_at_most(self) -> Int {
+  claim every fault: Fault {
+    if @estimate(fault) is some(found) {
+      found.error <= result <= found.count
+    } else {
+      @occurrences(fault) <= result
+    }
+  }
+
+  claim 0 <= result * @capacity <= @alarms
+  claim result == @ranking.rows()[@capacity - 1].count
+  claim never panics
+
+  proof rows_are_faithful(self)
+  @ranking.counters[@ranking.victim].count
+}
 
 // Returns the faults with the highest counts, highest first. There are fewer than `limit` only if
 // fewer are tracked. It takes time in proportion to the list's size, since the counters are already
 // in order.
 pub fn Summary.leaders(self, limit: Size) -> List<Leader> {
+  claim result.size == min(limit, @tracked())
+  claim every leader in result { @estimate(leader.estimate.fault) == leader.estimate }
+
+  // They come commonest first, and none is listed twice.
+  claim every later in 0..result.size {
+    every earlier in 0..later {
+      result[earlier].estimate.count >= result[later].estimate.count
+        and result[earlier].estimate.fault != result[later].estimate.fault
+    }
+  }
+
+  // A tracked fault is only left off for lack of room, and never for one with a lower count.
+  claim every fault: Fault {
+    if @estimate(fault) is some(found) and is_left_off(result, fault) {
+      limit < @tracked() and every leader in result { leader.estimate.count >= found.count }
+    }
+  }
+
+  // One that's called certain has occurred at least as often as every fault that was left off.
+  claim every leader in result, fault: Fault {
+    if leader.is_certain and is_left_off(result, fault) {
+      @occurrences(leader.estimate.fault) >= @occurrences(fault)
+    }
+  }
+
+  // One is only in doubt if the summary allows for a fault that was left off being commoner.
+  claim every leader in result {
+    at_least = leader.estimate.count - leader.estimate.error
+    leader.is_certain or @untracked_at_most() > at_least or any fault: Fault {
+      is_left_off(result, fault) and @estimate(fault) is some(rival) and rival.count > at_least
+    }
+  }
+
+  // The counts add up to the alarms seen.
+  claim if limit >= @tracked() { result.sum(leader => leader.estimate.count) == @alarms }
+
+  // They're the model's first rows, so ties come in the same order whatever the seed.
+  claim every at, leader in result { leader.estimate.row() == @ranking.rows()[at] }
+
+  claim never panics
+  claim terminates
+
+  proof rows_are_faithful(self)
   listed = min(limit, @tracked())
   unlisted_at_most = if listed < @capacity {
     @ranking.counters[first_rank + listed].count
@@ -141,13 +243,24 @@ pub fn Summary.leaders(self, limit: Size) -> List<Leader> {
     @untracked_at_most()
   }
 
-  @ranking.counters[first_rank..first_rank + listed].map(counter => {
+  leaders = @ranking.counters[first_rank..first_rank + listed].map(counter => {
     estimate = counter.estimate()
     Leader { estimate, is_certain: estimate.at_least() >= unlisted_at_most }
   })
+
+  proof if limit >= @tracked() { leaders_add_up(leaders, @ranking.rows()) }
+  leaders
+}
+
+spec fn is_left_off(leaders: [Leader], fault: Fault) -> Bool {
+  every leader in leaders { leader.estimate.fault != fault }
 }
 
 // Returns how many faults have a counter.
 pub fn Summary.tracked(self) -> Int {
+  claim 0 <= result <= @capacity
+  claim every at, row in @ranking.rows() { (row.count > 0) == (at < result) }
+  claim never panics
+
   if @untracked_at_most() == 0 { Int(@ranking.victim - first_rank) } else { @capacity }
 }

@@ -72,6 +72,32 @@ spec fn rows_of(counters: [Counter]) -> [Row] {
 
 spec fn Counter.row(self) -> Row { Row { fault: @fault, count: @count, error: @error } }
 
+spec fn Estimate.row(self) -> Row { Row { fault: @fault, count: @count, error: @error } }
+
+proof fn rows_are_faithful(summary: Summary) {
+  rows = summary.ranking.rows()
+  claim rows.size == summary.capacity and model.is_faithful(rows, summary.stream)
+  claim rows[rows.size - 1].count * summary.capacity <= summary.alarms
+
+  model.replay_is_faithful(summary.capacity, summary.stream)
+  model.smallest_is_at_most_mean(rows)
+}
+
+proof fn leaders_add_up(leaders: [Leader], rows: [Row]) {
+  require leaders.size <= rows.size
+  require every at, row in rows {
+    row.count == if at < leaders.size { leaders[at].estimate.count } else { 0 }
+  }
+
+  decreases rows.size
+  claim leaders.sum(leader => leader.estimate.count) == model.total(rows)
+
+  rest = rows.size - 1
+  if rest >= 0 {
+    leaders_add_up(leaders[..min(leaders.size, rest)], rows[..rest])
+  }
+}
+
 proof fn next_alarm(ranking: Ranking, capacity: Capacity, stream: [Fault], fault: Fault) {
   require ranking.summarizes(capacity, stream), stream.size < max_alarms
   claim ranking.is_ready_for(fault, Slot(ranking.table.home(fault)))
