@@ -52,6 +52,7 @@ pub type Summary {
   ranking: Ranking,
 }
   claim @alarms == @stream.size <= max_alarms
+  claim every method { @capacity == old @capacity }
 
   // What it holds depends only on the capacity and the stream, and not on the seed or the batches.
   claim @ranking.summarizes(@capacity, @stream)
@@ -71,7 +72,7 @@ pub fn Summary.new(capacity: Capacity, seed: u64 = 0) -> Summary {
 // Counts one alarm. If its fault isn't tracked, it takes over a counter with the smallest count,
 // and that count becomes its error.
 pub inline fn Summary.record(edit self, fault: Fault) {
-  claim @stream == old @stream + [fault] and @capacity == old @capacity
+  claim @stream == old @stream + [fault] and @alarms == old @alarms + 1
   claim @estimate(fault) is not none
 
   // A fault only loses its counter to an untracked one, when all are taken and none is smaller.
@@ -105,7 +106,7 @@ const lookahead = 64
 
 // Counts a batch of alarms, exactly as `record` would one by one, and usually faster.
 pub fn Summary.record_all(edit self, faults: [Fault]) {
-  claim @stream == old @stream + faults and @capacity == old @capacity
+  claim @stream == old @stream + faults and @alarms == old @alarms + faults.size
   claim never panics except [too_many_alarms]
   claim if old @alarms + faults.size <= max_alarms { too_many_alarms never called }
   claim terminates
