@@ -202,6 +202,38 @@ test "codes that follow a pattern don't make long probes" {
   expect summary.probe_lengths().all(length => length <= 6)
 }
 
+// An alarm's only loops are its probes, which walk the used slots from its fault's home and from
+// its victim's slot. So this limits its work without a clock, by the same numbers for every
+// capacity.
+test "probes stay short through takeovers, however many counters there are" {
+  // With a power of two above 2^46, the codes would wrap around and repeat.
+  stride: u64 = each(1, 1000, 1 << 16, 1 << 32, 1 << 46, 832_040, 0xf1de_83e1_9937_733d)
+  var summary = Summary.new(each(16, 512, 4096, max_narrow_capacity + 1))
+  alarms = max(3 * summary.capacity, 20_000)
+  var total = 0, longest = 0
+  for n in 0..alarms {
+    // Every fourth alarm repeats an earlier fault, so that counters trade places too.
+    fault = u64(if n % 4 == 3 { max(n - summary.capacity / 2 - 1, 0) } else { n }) *% stride
+    used = summary.ranking.used_slots_in_reach(fault)
+    (total, longest) = (total + used, max(longest, used))
+    summary.record(fault)
+  }
+
+  expect total <= alarms and longest <= 12
+  expect summary.taken().count(counter => counter.error > 0) > summary.capacity / 2
+}
+
+// Returns how many used slots an alarm's probes could visit, apart from its victim's own.
+fn Ranking.used_slots_in_reach(self, fault: Fault) -> Int {
+  @table.run_from(@table.home_of(fault)) + @table.run_from(slot_of(@counters[@victim].entry) + 1)
+}
+
+fn Table.run_from(self, start: Slot) -> Int {
+  var slot = start
+  while @get(slot) != no_rank { slot += 1 }
+  Int(slot - start)
+}
+
 test "faults that collide under one seed are spread out by another" {
   faults = Summary.new(100).colliding_faults()
   var summary = Summary.new(100, seed: 0x1234_5678_9abc_def0)
