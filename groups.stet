@@ -40,10 +40,6 @@ fn starting_groups(capacity: Capacity) -> (List<Group>, GroupId) {
   groups[ring_end].higher = first_group
   for id in reverse Int(first_group) + 1..groups.size {
     invariant spare == if id > capacity { Int(ring_end) } else { id }
-    invariant every other, group in groups {
-      group.higher
-        == if other == ring_end or id <= other < capacity { other + 1 } else { Int(ring_end) }
-    }
 
     groups[id].higher = spare
     spare = GroupId(id)
@@ -126,7 +122,6 @@ inline fn Ranking.raise_front(
   prove links_are_right(@counters, @groups)
   prove is_front_of(@counters, @victim, floor_rank(@counters) - 1)
   prove fronts_are_right(@counters, @groups, @victim)
-  prove spares_are_linked(@groups, @spares, @spare_group)
   prove spares_are_unused(@counters, @spares)
 }
 

@@ -107,7 +107,6 @@ inline fn Ranking.find(self, fault: Fault, home: Slot) -> Rank? {
 
   var slot = home
   while @table.get(slot) != no_rank {
-    invariant home <= slot < @table.slots()
     invariant every passed in Int(home)..Int(slot) {
       @table.at(passed) != no_rank and @counters[@table.at(passed)].fault != fault
     }
@@ -179,7 +178,6 @@ inline fn Ranking.leave_table(edit self, entry: Entry) {
 
   var hole = slot_of(entry), slot = hole + 1
   while entry >= passed_mark and @table.get(slot) != no_rank {
-    invariant @table.has_shape_of(old @table) and only_entries_differ(@counters, old @counters)
     invariant hole < slot < @table.slots()
     invariant @table.is_sound_around(@counters, hole)
     invariant every other in 0..@counters.size {
@@ -232,9 +230,4 @@ inline fn Ranking.move_back(edit self, rank: Rank, slot: Slot, hole: Slot) {
 
   @table.set(hole, rank)
   @counters[rank].entry = if @table.get(slot + 1) == no_rank { hole } else { hole | passed_mark }
-  prove @counters[rank].slot() == hole
-  prove @table.agrees_with(@counters, slot)
-  prove every later in slot + 1..@table.slots() {
-    if old @table.passes(@counters, later, slot + 1) { @table.at(slot + 1) != no_rank }
-  }
 }

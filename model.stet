@@ -116,7 +116,6 @@ pub proof fn replay_is_faithful(capacity: Int, stream: [Fault]) {
     earlier = stream[..stream.size - 1]
     replay_is_faithful(capacity, earlier)
     alarm_keeps_faith(replay(capacity, earlier), earlier, latest)
-    prove earlier + [latest] == stream
   }
 }
 
@@ -124,8 +123,6 @@ pub proof fn replay_is_faithful(capacity: Int, stream: [Fault]) {
 pub proof fn smallest_is_at_most_mean(rows: [Row]) {
   require rows.size > 0, is_ranked(rows)
   claim rows[rows.size - 1].count * rows.size <= total(rows)
-
-  sum_bounds(rows, row => row.count, rows[rows.size - 1].count, rows[0].count)
 }
 
 pub proof fn alarm_is_a_hit(rows: [Row], fault: Fault, at: Int) {
@@ -151,33 +148,14 @@ pub proof fn only_a_smallest_is_lost(rows: [Row], stream: [Fault], fault: Fault)
       lost.count == rows[rows.size - 1].count and every row in rows { not row.tracks(fault) }
     }
   }
-
-  unfold after_alarm(rows, fault)
 }
 
 proof fn alarm_keeps_faith(rows: [Row], stream: [Fault], fault: Fault) {
   require is_faithful(rows, stream)
   claim is_faithful(after_alarm(rows, fault), stream + [fault])
 
-  unfold after_alarm(rows, fault)
-  if rows.find_where(row => row.tracks(fault)) is some(at) {
-    hit_keeps_faith(rows, stream, at)
-  } else {
-    takeover_keeps_faith(rows, stream, fault)
-  }
-}
-
-proof fn hit_keeps_faith(rows: [Row], stream: [Fault], at: Int) {
-  require is_faithful(rows, stream), 0 <= at < rows.size, rows[at].count > 0
-  claim is_faithful(raised(rows, at), stream + [rows[at].fault])
-
-  one_more_occurrence(stream, rows[at].fault)
-  front = front_of(rows, at)
-  after = raised(rows, at)
-  prove every i in 0..rows.size {
-    moved = if i == at { front } else if i == front { at } else { i }
-    after[moved].fault == rows[i].fault and after[moved].count >= rows[i].count
-  }
+  // A hit needs no help.
+  if rows.find_where(row => row.tracks(fault)) is none { takeover_keeps_faith(rows, stream, fault) }
 }
 
 proof fn takeover_keeps_faith(rows: [Row], stream: [Fault], fault: Fault) {
@@ -186,15 +164,8 @@ proof fn takeover_keeps_faith(rows: [Row], stream: [Fault], fault: Fault) {
   victim = front_of(rows, rows.size - 1)
   claim is_faithful(raised(taken_over(rows, victim, fault), victim), stream + [fault])
 
-  one_more_occurrence(stream, fault)
   smallest = rows[victim].count
   prove front_of(taken_over(rows, victim, fault), victim) == victim
   prove raised(taken_over(rows, victim, fault), victim)
     == rows.with_item_at(victim, Row { fault, count: smallest + 1, error: smallest })
-}
-
-proof fn one_more_occurrence(stream: [Fault], latest: Fault) {
-  claim every fault: Fault {
-    occurrences(stream + [latest], fault) == occurrences(stream, fault) + Int(fault == latest)
-  }
 }

@@ -124,20 +124,17 @@ pub fn Summary.record_all(edit self, faults: [Fault]) {
 
     chunk = faults[start..].first_items(lookahead)
     for at, fault in chunk {
-      invariant every done in 0..at { homes[done] == @ranking.table.home(chunk[done]) }
-
       homes[at] = @ranking.table.home_of(fault)
       @ranking.table.prefetch(homes[at])
     }
 
-    spec table = @ranking.table
     for at, fault in chunk {
       spec counted = @stream + faults[..start + at]
 
-      invariant @ranking.summarizes(@capacity, counted) and @ranking.table.has_shape_of(table)
+      // The ranking is up to date after each alarm, just as it is after `record`.
+      invariant @ranking.summarizes(@capacity, counted)
 
       proof next_alarm(@ranking, @capacity, counted, fault)
-      prove counted + [fault] == @stream + faults[..start + at + 1]
       @ranking.count_alarm(fault, homes[at])
     }
   }

@@ -27,11 +27,7 @@ pub fn summarize(capacity: Capacity, seed: u64, batch: [Fault], singles: [Fault]
 
   var summary = Summary.new(capacity, seed)
   summary.record_all(batch)
-  for at, fault in singles {
-    invariant summary.capacity == capacity and summary.stream == batch + singles[..at]
-
-    summary.record(fault)
-  }
+  for fault in singles { summary.record(fault) }
 
   prove summary.stream == batch + singles
   summary

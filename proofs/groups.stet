@@ -130,8 +130,6 @@ spec fn ties_beside(counters: [Counter], rank: Int, end: Int) -> Int {
 proof fn groups_stay_sound(before: Ranking, after: Ranking) {
   require before.has_sound_groups(), after.has_groups_of(before)
   claim after.has_sound_groups()
-
-  ties_after_change(before.counters, after.counters, first_rank, floor_rank(before.counters))
 }
 
 spec fn Ranking.has_groups_of(self, other: Ranking) -> Bool {

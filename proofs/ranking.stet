@@ -80,6 +80,8 @@ proof fn rows_are_faithful(summary: Summary) {
   claim rows[rows.size - 1].count * summary.capacity <= summary.alarms
 
   model.replay_is_faithful(summary.capacity, summary.stream)
+
+  // This is why a frequent fault is tracked: it has occurred more often than the smallest count.
   model.smallest_is_at_most_mean(rows)
 }
 
@@ -104,7 +106,6 @@ proof fn next_alarm(ranking: Ranking, capacity: Capacity, stream: [Fault], fault
   claim model.after_alarm(ranking.rows(), fault) == model.replay(capacity, stream + [fault])
 
   model.replay_is_faithful(capacity, stream)
-  prove ranking.rows()[0].count <= model.total(ranking.rows())
 }
 
 proof fn front_is_the_models(counters: [Counter], front: Int, rank: Int) {

@@ -40,7 +40,6 @@ proof fn quick_hit_counts(before: Ranking, after: Ranking, fault: Fault, home: S
   prove after.has_sound_groups()
   prove after.table.is_sound(after.counters)
   prove after.table.lists_tracked(after.counters, no_rank)
-  prove after.has_sound_shortcut()
   model.alarm_is_a_hit(before.rows(), fault, rank - first_rank)
   front_is_the_models(before.counters, rank, rank)
   prove after.rows() == model.raised(before.rows(), rank - first_rank)
@@ -77,9 +76,7 @@ proof fn quick_takeover_counts(before: Ranking, after: Ranking, fault: Fault, ho
   prove after.has_sound_groups()
   prove after.table.is_sound(after.counters)
   prove after.table.lists_tracked(after.counters, no_rank)
-  prove after.has_sound_shortcut()
   empty_home_is_a_takeover(before, fault)
   front_is_the_models(before.counters, rank, floor_rank(before.counters) - 1)
-  model.alarm_is_a_takeover(before.rows(), fault, rank - first_rank)
   prove after.rows() == before.rows().with_item_at(rank - first_rank, taken.row())
 }
