@@ -13,6 +13,8 @@
 6. An alarm allocates nothing, and takes constant time on average, however many counters there are.
 7. The leaders come commonest first, and one that's called certain has occurred at least as often as
    every fault that was left off the list.
+8. No untracked fault has occurred more often than `untracked_at_most` says.
+9. Recording an alarm always ends, and never panics short of the limit on alarms.
 
 ## Other rules
 - Faults with equal counts are listed in no promised order, but the same alarms always give the same

@@ -93,21 +93,45 @@ bench/load.stet times ten rounds of the plant's alarms, with reports along the w
 
 ## What's proved and what's tested
 
-**The compiler checks** that `record` and `record_all` never allocate or free memory. Nothing else is
-proved yet.
+**Proved** of the calls above, for every capacity, seed and stream, and any mix of `record` and
+`record_all`:
+- A tracked fault's true count is between its count minus its error, and its count. That holds for
+  `estimate` and `leaders`, which agree, and no error is above `alarms / capacity`.
+- A fault that has occurred more often than the alarms divided by the counters has an `estimate`.
+- The counts of all the leaders add up to the alarms seen.
+- No untracked fault has occurred more often than `untracked_at_most()`, and that's never above any
+  count, or above `alarms / capacity`.
+- After `record`, its fault is tracked. Another fault only loses its counter to an untracked one, when
+  all are taken and none has a smaller count.
+- The leaders come highest count first, with none twice. A tracked fault is only left off for lack of
+  room, and never for one with a lower count.
+- A certain leader has occurred at least as often as every fault that's left off. One is only in
+  doubt if its `at_least()` is below the count of a fault that's left off, or `untracked_at_most()`.
+- The same alarms give the same answers, down to the order of ties, whatever the seed or the batches.
+  The shortcut leaves the same faults, counts and errors, in the same order, as the general path.
+- Recording and reading always end, however the faults collide. No index is out of range, not even a
+  probe's, and nothing overflows.
 
-**Tested:**
-- A tracked fault's true count is between its count minus its error, and its count.
-- A fault that has occurred more often than the alarms divided by the counters is in the summary.
-- The counts add up to the alarms seen.
-- Only a smallest counter is taken over, and only when none is vacant.
-- The leaders are in order, and no fault that's left off has occurred more often than a certain one.
+The compiler also checks that `record` and `record_all` never allocate or free memory.
 
-laws.stet states the first three as tested claims. tests/rules.tests checks all five after every
-alarm, against a plain version and the true counts, on generated streams and on every stream of seven
-alarms from four faults. test/full_size.stet checks all but the fourth on each of the streams above.
-tests/same_as_plain.tests and test/full_size.stet also compare whole rankings, down to the order of
-ties, with a plain version (tests/plain.stet). Constant time is only measured, apart from a test that
-patterned codes don't make long probes.
+The claims are in plantfaults.stet and proved.stet. They take the true counts from a list of every
+alarm, which only exists in the proofs. The code is proved to hold the same rows as Space-Saving on a
+plain list (model.stet), and proofs/ says what the groups, the lookup and the shortcut keep true.
 
-**Checked at run time:** the capacity's range, array indexes and overflow. A failed check panics.
+**Only tested:**
+- Constant time on average. The proofs say nothing of time, and codes that are chosen to collide under
+  a known seed can make a probe as long as there are counters. A test limits the probes of patterned
+  codes through takeovers, with 16 to 65,534 counters. test/constant_time.stet fails if 256 times the
+  counters make an alarm more than six times as slow, so it could miss a cost that grows slowly.
+- The demo and its plant.
+
+The times and sizes on this page are only measured.
+
+The tests also check the proved rules, without the model. tests/rules.tests does that after every
+alarm of short streams, and test/full_size.stet checks the counts and the leaders after twenty
+million. That script and tests/same_as_plain.tests compare whole rankings with a plain version
+(tests/plain.stet).
+
+**Checked at run time,** with a panic: a capacity that's out of range, a negative `limit`, more than
+2^63 - 3 alarms, and overflow in `at_least()` of an Estimate that you made up. `Summary.new` and
+`leaders` can also run out of memory.

@@ -182,6 +182,7 @@ pub fn Summary.untracked_at_most(self) -> Int {
   claim 0 <= result * @capacity <= @alarms
   claim result == @ranking.rows()[@capacity - 1].count
   claim never panics
+  claim terminates
 
   proof rows_are_faithful(self)
   @ranking.counters[@ranking.victim].count
@@ -259,6 +260,7 @@ pub fn Summary.tracked(self) -> Int {
   claim 0 <= result <= @capacity
   claim every at, row in @ranking.rows() { (row.count > 0) == (at < result) }
   claim never panics
+  claim terminates
 
   if @untracked_at_most() == 0 { Int(@ranking.victim - first_rank) } else { @capacity }
 }
