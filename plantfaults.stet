@@ -72,7 +72,8 @@ pub fn Summary.new(capacity: Capacity, seed: u64 = 0) -> Summary {
 // Counts one alarm. If its fault isn't tracked, it takes over a counter with the smallest count,
 // and that count becomes its error.
 pub inline fn Summary.record(edit self, fault: Fault) {
-  claim @stream == old @stream + [fault] and @alarms == old @alarms + 1
+  claim @stream == old @stream + [fault]
+  claim @alarms == old @alarms + 1
   claim @estimate(fault) is not none
 
   // A fault only loses its counter to an untracked one, when all are taken and none is smaller.
@@ -106,7 +107,8 @@ const lookahead = 64
 
 // Counts a batch of alarms, exactly as `record` would one by one, and usually faster.
 pub fn Summary.record_all(edit self, faults: [Fault]) {
-  claim @stream == old @stream + faults and @alarms == old @alarms + faults.size
+  claim @stream == old @stream + faults
+  claim @alarms == old @alarms + faults.size
   claim never panics except [too_many_alarms]
   claim if old @alarms + faults.size <= max_alarms { too_many_alarms never called }
   claim terminates
