@@ -29,8 +29,8 @@ test "with too few counters, the report says which places are in doubt" {
 type PrintedRow { place: Int, name: Text, count: Int, error: Int, verdict: Text }
 
 // Runs the demo, and reads its table back.
-fn printed_rows(alarms: Int, counters: Int, top: Int) -> List<PrintedRow> {
-  (code, output) = run_demo("--alarms {alarms} --counters {counters} --top {top}")
+fn printed_rows(alarms: Int, counters: Int, top: Int, seed: Int = 1) -> List<PrintedRow> {
+  (code, output) = run_demo("--alarms {alarms} --counters {counters} --top {top} --seed {seed}")
   expect code == 0
 
   output.lines().filter(line => line.contains("sensor")).map(line => {
@@ -48,6 +48,45 @@ test "two faults that are listed in the wrong order aren't certain of their plac
   expect fifth.name == "line 7 capper, sensor 460: timeout"
   expect sixth.name == "line 19 inspector, sensor 217: vibration"
   expect fifth.verdict != "certain" and sixth.verdict != "certain"
+}
+
+// Returns how often each fault really occurs, by its name.
+fn true_counts(alarms: Int, seed: Int) -> Map<Text, Int> {
+  var plant = Plant.new(seed), counts = Map<Text, Int>()
+  for _ in 0..alarms { counts.increment(fault_name(plant.next_alarm())) }
+  counts
+}
+
+// With these, many of the leaders have errors, and counts that are close together.
+type SomeCounters = Int where 20 <= it <= 200
+type FewPlaces = Int where 1 <= it <= 20
+
+test "every row of the report is true of the plant" (
+  seed: Int,
+  counters: SomeCounters,
+  top: FewPlaces,
+) {
+  (truth, rows) = (true_counts(2000, seed), printed_rows(2000, counters, top, seed))
+  expect rows.size == min(top, truth.size)
+  for row in rows {
+    occurred = truth[row.name]
+    expect row.count - row.error <= occurred <= row.count
+
+    // Faults that tie may take their places in any order.
+    best_place = truth.count((_, other) => other > occurred) + 1
+    worst_place = truth.count((_, other) => other >= occurred)
+    if row.verdict == "certain" {
+      expect best_place <= row.place <= worst_place
+    } else {
+      expect row.verdict == "in doubt"
+    }
+  }
+}
+
+test "when the counts are exact, every place is certain, even in a tie" (seed: Int) {
+  rows = printed_rows(100, 100, 20, seed)
+  expect rows.size == min(20, true_counts(100, seed).size)
+  expect rows.all(row => row.verdict == "certain")
 }
 
 test "exactly the alarms that were asked for are counted" {
