@@ -63,8 +63,10 @@ No untracked fault has more than 3,056.
 Counting took 276 ms.
 ```
 
-The last three are worn parts. Try `--counters 30` to see places that are in doubt, and `--help` for
-the other options.
+The last three are worn parts. A place is "certain" if the errors can't change it, apart from ties.
+A fault that surely belongs on the list, but perhaps at another place, is "in top 5", and one that
+may not belong there is "in doubt". Try `--counters 100` and `--counters 30` to see those, and
+`--help` for the other options.
 
 ## How it works
 

@@ -39,18 +39,43 @@ fn print_report(summary: Summary, top: Size) {
   Console.print("{summary.alarms.with_commas()} alarms, {summary.capacity.with_commas()} counters")
 
   var rows: List<List<Text>> = [["", "fault", "count", "error", "place"]]
-  for at, leader in summary.leaders(top) { rows.push(leader_row(at + 1, leader)) }
+  leaders = summary.leaders(top)
+  for at, verdict in verdicts(leaders) { rows.push(leader_row(at + 1, leaders[at], verdict)) }
   Console.print("\n{unicode.format_table(rows, [:right, :left, :right, :right])}")
 
   Console.print("No untracked fault has more than {summary.untracked_at_most().with_commas()}.")
 }
 
-fn leader_row(place: Int, leader: Leader) -> List<Text> {
+// Says how sure each leader is of its place. `is_certain` only puts it somewhere on the list. To be
+// sure of its own place, its range mustn't cross that of any other leader either.
+fn verdicts(leaders: [Leader]) -> List<Text> {
+  var found = List<Text>(), above_at_least = Int.max_value()
+  for at, leader in leaders {
+    at_least = leader.estimate.at_least()
+    below_at_most = leaders.get(at + 1)?.estimate.count else 0
+    is_in_order = above_at_least >= leader.estimate.count and at_least >= below_at_most
+    above_at_least = min(above_at_least, at_least)
+
+    found.push(
+      if not leader.is_certain {
+        "in doubt"
+      } else if is_in_order {
+        "certain"
+      } else {
+        "in top {leaders.size}"
+      }
+    )
+  }
+
+  found
+}
+
+fn leader_row(place: Int, leader: Leader, verdict: Text) -> List<Text> {
   [
     "{place}",
     fault_name(leader.estimate.fault),
     leader.estimate.count.with_commas(),
     leader.estimate.error.with_commas(),
-    if leader.is_certain { "certain" } else { "in doubt" },
+    verdict,
   ]
 }

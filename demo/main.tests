@@ -47,7 +47,7 @@ test "two faults that are listed in the wrong order aren't certain of their plac
   [_, _, _, _, fifth, sixth] = printed_rows(5000, 100, 6) else panic("six were asked for")
   expect fifth.name == "line 7 capper, sensor 460: timeout"
   expect sixth.name == "line 19 inspector, sensor 217: vibration"
-  expect fifth.verdict != "certain" and sixth.verdict != "certain"
+  expect fifth.verdict == "in top 6" and sixth.verdict == "in top 6"
 }
 
 // Returns how often each fault really occurs, by its name.
@@ -77,6 +77,8 @@ test "every row of the report is true of the plant" (
     worst_place = truth.count((_, other) => other >= occurred)
     if row.verdict == "certain" {
       expect best_place <= row.place <= worst_place
+    } else if row.verdict == "in top {top}" {
+      expect best_place <= top
     } else {
       expect row.verdict == "in doubt"
     }
