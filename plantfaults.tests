@@ -37,7 +37,7 @@ test "a single counter follows the latest fault" {
   expect summary_of(1, [1, 1, 2, 1]).estimate(1) == Estimate { fault: 1, count: 4, error: 3 }
 }
 
-fn Summary.verdicts(self, limit: Size) -> List<(Fault, Bool)> {
+fn Summary.verdicts(self, limit: Int) -> List<(Fault, Bool)> {
   @leaders(limit).map(leader => (leader.estimate.fault, leader.is_certain))
 }
 
@@ -47,6 +47,10 @@ test "the leaders come highest first, and leave out vacant counters" {
   expect summary.verdicts(0).is_empty() and Summary.new(5).verdicts(5).is_empty()
   expect summary.verdicts(2) == [(3, true), (2, true)]
   expect summary.verdicts(99) == [(3, true), (2, true), (1, true)]
+}
+
+test "the largest Int will do for no limit" {
+  expect summary_of(5, [1, 2, 2]).verdicts(Int.max_value()) == [(2, true), (1, true)]
 }
 
 test "a leader that owes its place to its error isn't certain" {
