@@ -40,9 +40,9 @@ pub proof fn answers_follow_from_the_stream(
   one: Summary,
   other: Summary,
   fault: Fault,
-  limit: Size,
+  limit: Int,
 ) {
-  require one.capacity == other.capacity, one.stream == other.stream
+  require one.capacity == other.capacity, one.stream == other.stream, limit >= 0
 
   claim one.estimate(fault) == other.estimate(fault)
   claim one.tracked() == other.tracked() and one.untracked_at_most() == other.untracked_at_most()

@@ -71,7 +71,7 @@ fn Trial.check_against_truth(self) {
   expect @summary.untracked_at_most() * @plain.capacity <= @alarms
 }
 
-fn Trial.check_leaders(self, limit: Size) {
+fn Trial.check_leaders(self, limit: Int) {
   leaders = @summary.leaders(limit)
   highest_counts = @plain.counters.map(each => each.count).sorted().reversed()
   expect leaders.map(leader => leader.estimate.count) == highest_counts.first_items(limit)
@@ -109,6 +109,18 @@ test "the rules hold when a few faults keep coming back" (
 test "the rules hold for any codes" (capacity: FewCounters, faults: List<Fault>) {
   var trial = Trial.new(capacity)
   for fault in faults + faults { trial.record(fault) }
+}
+
+type AnyLimit = Int where it >= 0
+
+test "the leaders are right for any limit that isn't negative" (
+  capacity: FewCounters,
+  faults: List<FewFaults>,
+  limit: AnyLimit,
+) {
+  var trial = Trial.new(capacity)
+  for fault in faults { trial.record(fault) }
+  trial.check_leaders(limit)
 }
 
 fn try_every_stream(trial: Trial, length: Int) {
