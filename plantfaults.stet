@@ -193,7 +193,9 @@ pub fn Summary.untracked_at_most(self) -> Int {
 // Returns the faults with the highest counts, highest first. There are fewer than `limit` only if
 // fewer are tracked. It takes time in proportion to the list's size, since the counters are already
 // in order.
-pub fn Summary.leaders(self, limit: Size) -> List<Leader> {
+pub fn Summary.leaders(self, limit: Int) -> List<Leader> {
+  require limit >= 0
+
   claim result.size == min(limit, @tracked())
   claim every leader in result { @estimate(leader.estimate.fault) == leader.estimate }
 
