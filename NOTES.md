@@ -3,6 +3,12 @@
 ## Open questions
 - SPEC.md doesn't say how a fault is named. Here it's any 64-bit code, and the caller keeps the
   names. Text would have to be copied when a counter is taken over, and an alarm mustn't allocate.
+- Can anyone hostile choose the codes? It's assumed not, so the seed is 0 unless the caller passes
+  one. Under a known seed, 4,097 chosen codes break rule 6: with 4,096 counters, twenty million alarms
+  would take ten minutes. The alternative is to make every caller pass a seed.
+- Is the smallest count a close enough limit for untracked faults? It's safe, but can be far too high.
+  After `[1, 2, 2, 2, 2]` with one counter it's 5, so fault 2 is in doubt, though it has surely had
+  four of the five alarms. The alternative is the count that the latest takeover inherited, here 1.
 
 ## What must always hold
 1. A tracked fault has never occurred more often than its count says.

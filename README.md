@@ -38,8 +38,8 @@ error is ever above `alarms / n`.
 | `record(fault)` | Counts one alarm. |
 | `record_all(faults)` | Counts a batch, with the same result, and usually faster. |
 | `estimate(fault)` | Returns a tracked fault's `count` and `error`, or none. It has occurred between `at_least()` and `count` times. |
-| `untracked_at_most()` | The most times that any untracked fault can have occurred. |
-| `leaders(limit)` | Lists the highest counts, highest first. A leader `is_certain` if no fault that's left off the list can have occurred more often. That says nothing about the order within the list. |
+| `untracked_at_most()` | No untracked fault has occurred more often than this. It's the smallest count, or 0 while a counter is free. |
+| `leaders(limit)` | Lists the highest counts, highest first. If a leader `is_certain`, no fault that's left off the list has occurred more often. That says nothing about the order within the list. |
 | `alarms`, `capacity`, `tracked()` | How many alarms were seen, how many counters there are, and how many are taken. |
 
 ## The demo
@@ -114,7 +114,8 @@ bench/load.stet times ten rounds of the plant's alarms, with reports along the w
 - Recording and reading always end, however the faults collide. No index is out of range, not even a
   probe's, and nothing overflows.
 
-The compiler also checks that `record` and `record_all` never allocate or free memory.
+The compiler also checks that `record` and `record_all` never allocate or free memory. It does that
+for this package's own builds, and not again for a program that imports it, or for JavaScript.
 
 The claims are in plantfaults.stet and proved.stet. They take the true counts from a list of every
 alarm, which only exists in the proofs. The code is proved to hold the same rows as Space-Saving on a
@@ -122,10 +123,11 @@ plain list (model.stet), and proofs/ says what the groups, the lookup and the sh
 
 **Only tested:**
 - Constant time on average. The proofs say nothing of time, and codes that are chosen to collide under
-  a known seed can make a probe as long as there are counters. A test limits the probes of patterned
-  codes through takeovers, with 16 to 65,534 counters. test/constant_time.stet fails if 256 times the
-  counters make an alarm more than six times as slow, so it could miss a cost that grows slowly.
-- The demo and its plant.
+  a known seed, such as the default, can make a probe as long as there are counters. With 4,096, an
+  alarm then takes about 3,000 times as long. A test limits the probes of patterned codes through
+  takeovers, with 16 to 65,534 counters. test/constant_time.stet fails if 256 times the counters make
+  an alarm more than six times as slow, so it misses a cost that grows as slowly as a binary search's.
+- The demo and its plant. Its report is compared with the plant's true counts.
 
 The times and sizes on this page are only measured.
 
