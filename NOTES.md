@@ -1,16 +1,11 @@
 # Notes
 
 ## Open questions
-- SPEC.md doesn't say how a fault is named. Here it's any 64-bit code, and the caller keeps the
-  names. Text would have to be copied when a counter is taken over, and an alarm mustn't allocate.
-- Can anyone hostile choose the codes? It's assumed not, so the seed is 0 unless the caller passes
-  one. Under a known seed, 4,097 chosen codes break rule 6: with 4,096 counters, twenty million alarms
-  would take ten minutes. The alternative is to make every caller pass a seed.
-- Is the smallest count a close enough limit for untracked faults? It's safe, but can be far too high.
-  After `[1, 2, 2, 2, 2]` with one counter it's 5, so fault 2 is in doubt, though it has surely had
-  four of the five alarms. The alternative is the count that the latest takeover inherited, here 1.
+None.
 
 ## What must always hold
+Of a summary, and so of each shift in a log:
+
 1. A tracked fault has never occurred more often than its count says.
 2. A tracked fault has occurred at least as often as its count minus its error.
 3. A fault that has occurred more often than the alarms divided by the counters is in the summary.
@@ -22,6 +17,24 @@
 8. No untracked fault has occurred more often than `untracked_at_most` says.
 9. Recording an alarm always ends, and never panics short of the limit on alarms.
 
+Of a shift log:
+
+10. Each shift counts its alarms exactly as a new summary would.
+11. A fault's true count in a span is within its range. If it has none, it's at most the span's limit
+    for untracked faults.
+12. Alarms outside a span never affect its report, and nor do the seed or the batches.
+13. A fault that has occurred more often than the span's alarms divided by one shift's counters has a
+    range, and no range is wider than that figure.
+14. A span's leaders come by highest "at most", then highest "at least", then lowest code. One is
+    certain exactly when its "at least" reaches the limit for untracked faults and every "at most"
+    left off the list. It has then occurred at least as often as every fault left off.
+15. A span that's backwards, or not wholly kept, gives no report and no panic. Any other gives one.
+16. A log's memory is fixed when it's made. Neither an alarm nor ending a shift allocates, and an alarm
+    takes constant time on average.
+17. The limit on alarms covers a log's whole life, including the shifts that it has dropped.
+
 ## Other rules
 - Faults with equal counts are listed in no promised order, but the same alarms always give the same
   list, whatever the seed.
+- The demo prints shift numbers without commas, as it does places: "shifts 1998 to 2000".
+- With `--shift` and no alarms, the demo reports on shift 1, which is empty.
