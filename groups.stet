@@ -27,25 +27,25 @@ const ring_end: GroupId = 0
 // Every counter starts in this group, at 0, so a vacant counter is just a smallest one.
 const first_group: GroupId = 1
 
-// Returns all the groups that a summary can need, and the first spare one. No group in use is
-// empty, so it needs one for each counter.
-fn starting_groups(capacity: Capacity) -> (List<Group>, GroupId) {
-  claim result.0.size == capacity + 1
-    and result.1 == if capacity > 1 { first_group + 1 } else { ring_end }
-  claim every id, group in result.0 {
-    group.higher == if id == first_group or id == capacity { Int(ring_end) } else { id + 1 }
+// Leaves only the first group in the ring, and returns the first of the others, which are spare.
+fn reset_groups(edit groups: [Group]) -> GroupId {
+  proved require 2 <= groups.size <= max_capacity + 1
+  claim result == if groups.size > 2 { first_group + 1 } else { ring_end }
+  claim every id, group in groups {
+    group.higher == if id == first_group or id == groups.size - 1 { Int(ring_end) } else { id + 1 }
   }
 
-  var groups = List.filled(capacity + 1, Group {}), spare = ring_end
-  groups[ring_end].higher = first_group
+  groups[ring_end] = Group { higher: first_group }
+  groups[first_group] = Group {}
+  var spare = ring_end
   for id in reverse Int(first_group) + 1..groups.size {
-    invariant spare == if id > capacity { Int(ring_end) } else { id }
+    invariant spare == if id == groups.size { Int(ring_end) } else { id }
 
-    groups[id].higher = spare
+    groups[id] = Group { higher: spare }
     spare = GroupId(id)
   }
 
-  (groups, spare)
+  spare
 }
 
 // Adds one to the count of the fault at `rank`, which moves to the front of its group first.

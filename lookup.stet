@@ -59,6 +59,14 @@ fn Table.new(capacity: Capacity, seed: u64, is_narrow: Bool) -> Table {
   }
 }
 
+fn Table.clear(edit self) {
+  claim @has_shape_of(old self)
+  claim every slot in 0..@slots() { @at(slot) == no_rank }
+
+  @narrow.fill(NarrowRank(no_rank))
+  @wide.fill(no_rank)
+}
+
 // One multiplication isn't enough, since it crowds codes that are certain distances apart into a
 // few slots.
 inline fn hash_of(fault: Fault, seed: u64) -> u64 {

@@ -69,6 +69,17 @@ pub fn Summary.new(capacity: Capacity, seed: u64 = 0) -> Summary {
   Summary { capacity, alarms: 0, stream: proof_only([]), ranking: Ranking.new(capacity, seed) }
 }
 
+// Makes the summary as good as new, in the memory that it has.
+fn Summary.clear(edit self) {
+  claim @stream.is_empty()
+  claim never panics
+
+  @ranking.table.clear()
+  @ranking.vacate_counters(@capacity)
+  @alarms = 0
+  @stream = proof_only([])
+}
+
 // Counts one alarm. If its fault isn't tracked, it takes over a counter with the smallest count,
 // and that count becomes its error.
 pub inline fn Summary.record(edit self, fault: Fault) {

@@ -158,6 +158,18 @@ test "a batch is counted just as its alarms are one by one" (
   expect_same_state(summary, summary_of(capacity, faults))
 }
 
+test "a cleared summary is just like a new one" (
+  capacity: FewCounters,
+  faults: List<FewFaults>,
+  seed: u64,
+  is_narrow: Bool,
+) {
+  var summary = summary_with_table(capacity, seed, is_narrow)
+  summary.record_all(faults)
+  summary.clear()
+  expect_same_state(summary, summary_with_table(capacity, seed, is_narrow))
+}
+
 // This compares every field that exists at run time. The proof-only ones rule out `==`.
 fn expect_same_state(one: Summary, other: Summary) {
   (left, right) = (one.ranking, other.ranking)

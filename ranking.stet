@@ -47,24 +47,42 @@ type Ranking {
 fn Ranking.new(capacity: Capacity, seed: u64) -> Ranking {
   claim result.is_sound() and result.rows() == model.replay(capacity, [])
 
-  var counters = List.filled(first_rank + capacity + 1, Counter { group: first_group })
-  counters[..first_rank].fill(ceiling)
-  counters[no_rank] = Counter {}
-  counters[first_rank + capacity] = floor
-  prove every end in first_rank..first_rank + capacity {
-    ties_before(counters, end) == end - first_rank
-  }
-
-  (groups, spare_group) = starting_groups(capacity)
-  Ranking {
-    counters,
+  var ranking = Ranking {
+    counters: List.filled(first_rank + capacity + 1, Counter {}),
     victim: first_rank,
-    groups,
-    spare_group,
-    spares: proof_only(range_list(0, capacity - 1).map(at => capacity - at)),
+
+    // No group in use is empty, so one for each counter is enough.
+    groups: List.filled(capacity + 1, Group {}),
+    spare_group: ring_end,
+    spares: proof_only([]),
     table: Table.new(capacity, seed, capacity <= max_narrow_capacity),
     shortcut: Shortcut {},
   }
+
+  ranking.vacate_counters(capacity)
+  ranking
+}
+
+// Puts everything but the table, which has to be empty already, as it is before the first alarm.
+fn Ranking.vacate_counters(edit self, capacity: Capacity) {
+  proved require @counters.size == first_rank + capacity + 1 and @groups.size == capacity + 1
+  proved require @table.serves(capacity)
+  proved require every slot in 0..@table.slots() { @table.at(slot) == no_rank }
+  claim never panics
+  claim @is_sound() and @rows() == model.replay(capacity, [])
+
+  @counters.fill(Counter { group: first_group })
+  @counters[..first_rank].fill(ceiling)
+  @counters[no_rank] = Counter {}
+  @counters[first_rank + capacity] = floor
+  prove every end in first_rank..first_rank + capacity {
+    ties_before(@counters, end) == end - first_rank
+  }
+
+  @victim = first_rank
+  @spare_group = reset_groups(edit @groups)
+  @spares = proof_only(range_list(0, capacity - 1).map(at => capacity - at))
+  @shortcut = Shortcut {}
 }
 
 // Counts any alarm, without the shortcut.
