@@ -305,3 +305,35 @@ fn Summary.check_table(self) {
   in_narrow = @ranking.table.narrow.count(rank => rank != no_rank)
   expect in_narrow + @ranking.table.wide.count(rank => rank != no_rank) == @tracked()
 }
+
+type FewShifts = Int where 1 <= it <= 4
+
+test "each shift that a log keeps is just like a new summary of its alarms" (
+  capacity: FewCounters,
+  kept: FewShifts,
+  shifts: List<List<FewFaults>>,
+) {
+  var log = ShiftLog.new(capacity, kept)
+  for at, faults in shifts {
+    log.record_all(faults[..faults.size / 2])
+    for fault in faults[faults.size / 2..] { log.record(fault) }
+
+    latest = shifts[..at + 1].last_items(kept)
+    expect log.open_shift == at + 1 and log.oldest_shift() == at + 2 - latest.size
+    for place, summary in log.summaries.last_items(latest.size) {
+      expect_same_state(summary, summary_of(capacity, latest[place]))
+    }
+
+    log.end_shift()
+  }
+
+  expect log.alarms == shifts.sum(faults => faults.size)
+}
+
+// No answer would show that a shift had lost the seed, and with it its defense against chosen
+// codes.
+test "every shift uses the log's seed" (seed: u64) {
+  var log = ShiftLog.new(2, 3, seed)
+  log.end_shift()
+  expect log.summaries.all(summary => summary.ranking.table.seed == seed)
+}

@@ -1,0 +1,81 @@
+// Keeps a summary for each of the latest shifts, so that old alarms can't hide today's faults.
+
+part of plantfaults
+
+// The most shifts that a log can keep.
+pub const max_shifts_kept = 1000
+
+// A number of shifts to keep, counting the open one.
+pub type ShiftsKept = Int where 1 <= it <= max_shifts_kept
+
+// The latest shifts' alarms. The shifts are numbered from 1, and alarms go into the open one.
+pub type ShiftLog {
+  pub readonly capacity: Capacity,  // the counters for each shift
+  pub readonly shifts_kept: ShiftsKept,
+  pub readonly open_shift: Int,
+  pub readonly alarms: Int,  // how many have been recorded, even in shifts that were dropped
+
+  // Every shift's alarms, from shift 1 to the open one, for claims. It takes no memory.
+  pub readonly history: ProofOnly<List<List<Fault>>>,
+
+  // The open shift's is the last. Until enough shifts have begun, the first few are unused.
+  summaries: List<Summary>,
+}
+
+// Returns a log with shift 1 open, and all the memory that it will ever use. The seed only affects
+// speed, as a summary's does.
+pub fn ShiftLog.new(capacity: Capacity, shifts_kept: ShiftsKept, seed: u64 = 0) -> ShiftLog {
+  ShiftLog {
+    capacity,
+    shifts_kept,
+    open_shift: 1,
+    alarms: 0,
+    history: proof_only([[]]),
+    summaries: List.filled_by(shifts_kept, _ => Summary.new(capacity, seed)),
+  }
+}
+
+// Returns the number of the oldest shift that's still kept.
+pub fn ShiftLog.oldest_shift(self) -> Int { max(@open_shift - @shifts_kept + 1, 1) }
+
+// Counts one alarm in the open shift.
+pub inline fn ShiftLog.record(edit self, fault: Fault) {
+  claim never allocates
+  claim never frees
+
+  if @alarms >= max_alarms { too_many_alarms() }
+  @alarms += 1
+  @summaries[@shifts_kept - 1].record(fault)
+  @history = proof_only(with_more_alarms(@history, [fault]))
+}
+
+// Counts a batch in the open shift, exactly as `record` would one by one, and usually faster.
+pub fn ShiftLog.record_all(edit self, faults: [Fault]) {
+  claim never allocates
+  claim never frees
+
+  if @alarms > max_alarms - faults.size { too_many_alarms() }
+  @alarms += faults.size
+  @summaries[@shifts_kept - 1].record_all(faults)
+  @history = proof_only(with_more_alarms(@history, faults))
+}
+
+// A history whose last shift has had some more alarms.
+pub spec fn with_more_alarms(history: [List<Fault>], faults: [Fault]) -> [List<Fault>] {
+  open = history.last() else return history
+  history.with_item_at(history.size - 1, open + faults)
+}
+
+// Ends the open shift, even if it's empty, and opens the next. If too many would be kept, the
+// oldest is dropped for good. It takes time in proportion to the counters plus the shifts kept.
+pub fn ShiftLog.end_shift(edit self) {
+  claim never allocates
+  claim never frees
+
+  @open_shift = @open_shift.checked_add(1) else too_many_shifts()
+  @summaries[0].clear()
+  @summaries.rotate_left(1)
+  @history = proof_only(@history + [[]])
+}
+
+fn too_many_shifts() -> never { panic("a log can't number that many shifts") }
