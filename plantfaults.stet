@@ -9,7 +9,7 @@ must only panic explicitly
 
 import ./model { Row }
 
-part ranking, groups, lookup, shortcut, shifts
+part ranking, groups, lookup, shortcut, shifts, report
 part proofs/ranking, proofs/groups, proofs/lookup, proofs/shortcut
 
 // The code of a kind of fault. Every value is allowed.

@@ -79,3 +79,13 @@ pub fn ShiftLog.end_shift(edit self) {
 }
 
 fn too_many_shifts() -> never { panic("a log can't number that many shifts") }
+
+// Reports on the shifts from `first` to `last`, which may be the open one. Returns none if that
+// span is backwards, or isn't wholly kept.
+pub fn ShiftLog.report(self, first: Int, last: Int) -> SpanReport? {
+  if not @oldest_shift() <= first <= last <= @open_shift { return none }
+  SpanReport.of(@capacity, @summaries[@index_of(first)..@index_of(last) + 1])
+}
+
+// Returns where a kept shift's summary is.
+fn ShiftLog.index_of(self, shift: Int) -> Int { @shifts_kept - 1 - (@open_shift - shift) }
