@@ -5,6 +5,14 @@ part of plantfaults
 // How many times a fault may have occurred in a span. Both ends are included.
 pub data FaultRange { fault: Fault, at_least: Int, at_most: Int }
 
+// One of the faults that may have occurred most often in a span.
+pub data SpanLeader {
+  range: FaultRange,
+
+  // Whether it has surely occurred at least as often as every fault that was left off the list.
+  is_certain: Bool,
+}
+
 // What's known of a span of shifts. It stays as it is when its log changes.
 pub type SpanReport {
   pub readonly capacity: Capacity,      // the counters for each shift
@@ -46,4 +54,29 @@ pub fn SpanReport.range(self, fault: Fault) -> FaultRange? {
 
 fn Tally.range(self, fault: Fault, untracked_at_most: Int) -> FaultRange {
   FaultRange { fault, at_least: @at_least, at_most: untracked_at_most + @excess }
+}
+
+// Returns the first faults by highest "at most", then highest "at least", then lowest code. There
+// are fewer than `limit` only if fewer have a range. It sorts all the ranges, whatever the limit.
+pub fn SpanReport.leaders(self, limit: Int) -> List<SpanLeader> {
+  require limit >= 0
+
+  ranges = @ranked()
+  unlisted_at_most = if limit < ranges.size { ranges[limit].at_most } else { @untracked_at_most }
+  ranges.first_items(limit).map(range => {
+    SpanLeader { range, is_certain: range.at_least >= unlisted_at_most }
+  })
+}
+
+// Returns every range, in the leaders' order. No "at most" is below the limit for untracked faults.
+fn SpanReport.ranked(self) -> List<FaultRange> {
+  var ranges = @tallies.map((fault, tally) => tally.range(fault, @untracked_at_most))
+  ranges.sort_with(comes_before)
+  ranges
+}
+
+fn comes_before(one: FaultRange, other: FaultRange) -> Bool {
+  if one.at_most != other.at_most { return one.at_most > other.at_most }
+  if one.at_least != other.at_least { return one.at_least > other.at_least }
+  one.fault < other.fault
 }

@@ -51,6 +51,28 @@ fn check_range(report: SpanReport, plain: PlainReport, fault: Fault) {
   }
 }
 
+// `faults` has every fault of the span, and some others.
+fn check_leaders(report: SpanReport, plain: PlainReport, faults: Set<Fault>) {
+  ranked = faults
+    .filter_map(fault => plain.range(fault))
+    .sorted_by(range => (-range.at_most, -range.at_least, range.fault))
+  for limit in [0, 1, 2, max(ranked.size - 1, 0), ranked.size, Int.max_value()] {
+    leaders = report.leaders(limit)
+    expect leaders.map(leader => leader.range) == ranked.first_items(limit)
+
+    left_off = faults.difference(Set.of(leaders.map(leader => leader.range.fault)))
+    rivals = left_off.map(fault => plain.occurrences(fault))
+    for leader in leaders {
+      FaultRange { fault, at_least, .. } = leader.range
+      beats_unlisted = ranked[leaders.size..].all(other => at_least >= other.at_most)
+      expect leader.is_certain == (at_least >= plain.untracked_at_most() and beats_unlisted)
+
+      occurred = plain.occurrences(fault)
+      if leader.is_certain { expect rivals.all(rival => occurred >= rival) }
+    }
+  }
+}
+
 // Tries every span that's kept, and those that go one shift too far. `history` has every shift.
 fn check_spans(log: ShiftLog, capacity: Capacity, kept: ShiftsKept, history: [List<Fault>]) {
   oldest = history.size - history.last_items(kept).size + 1
@@ -67,6 +89,7 @@ fn check_spans(log: ShiftLog, capacity: Capacity, kept: ShiftsKept, history: [Li
       expect report.alarms == plain.stream.size
       expect report.untracked_at_most == plain.untracked_at_most()
       for fault in faults { check_range(report, plain, fault) }
+      check_leaders(report, plain, faults)
     }
   }
 }
