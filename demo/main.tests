@@ -33,10 +33,16 @@ fn printed_rows(alarms: Int, counters: Int, top: Int, seed: Int = 1) -> List<Pri
   (code, output) = run_demo("--alarms {alarms} --counters {counters} --top {top} --seed {seed}")
   expect code == 0
 
-  output.lines().filter(line => line.contains("sensor")).map(line => {
-    cells = line.split_text("  ").map(cell => cell.trim()).filter(cell => not cell.is_empty())
+  table_of(output).map(cells => {
     [place, name, count, error, verdict] = cells else panic("a row has five cells")
     PrintedRow { place: number(place), name, count: number(count), error: number(error), verdict }
+  })
+}
+
+// Returns the cells of each leader's row.
+fn table_of(output: Str) -> List<List<Text>> {
+  output.lines().filter(line => line.contains("sensor")).map(line => {
+    line.split_text("  ").map(cell => "{cell.trim()}").filter(cell => not cell.is_empty())
   })
 }
 
@@ -50,10 +56,11 @@ test "two faults that are listed in the wrong order aren't certain of their plac
   expect fifth.verdict == "in top 6" and sixth.verdict == "in top 6"
 }
 
-// Returns how often each fault really occurs, by its name.
-fn true_counts(alarms: Int, seed: Int) -> Map<Text, Int> {
+// Returns how often each fault really occurs, by its name, apart from the first `skipped` alarms.
+fn true_counts(alarms: Int, seed: Int, skipped: Int = 0) -> Map<Text, Int> {
   var plant = Plant.new(seed), counts = Map<Text, Int>()
-  for _ in 0..alarms { counts.increment(fault_name(plant.next_alarm())) }
+  for _ in 0..skipped { _ = plant.next_alarm() }
+  for _ in skipped..alarms { counts.increment(fault_name(plant.next_alarm())) }
   counts
 }
 
@@ -67,6 +74,10 @@ test "every row of the report is true of the plant" (
   top: FewPlaces,
 ) {
   (truth, rows) = (true_counts(2000, seed), printed_rows(2000, counters, top, seed))
+  check_rows(rows, truth, top)
+}
+
+fn check_rows(rows: [PrintedRow], truth: Map<Text, Int>, top: Int) {
   expect rows.size == min(top, truth.size)
   for row in rows {
     occurred = truth[row.name]
@@ -98,3 +109,63 @@ test "exactly the alarms that were asked for are counted" {
 }
 
 test "a summary with no counters is refused" { expect run_demo("--counters 0") == (2, "") }
+
+// Returns the first line of a run that succeeds.
+fn heading(arguments: Str) -> Text {
+  (code, output) = run_demo(arguments)
+  expect code == 0
+  output.cut('\n').0
+}
+
+test "the report is on the latest shifts, or on all if there are fewer" {
+  (arguments, expected) = each(
+    ("--alarms 25 --shift 10 --latest 2", "shifts 2 to 3: 15 alarms"),
+    ("--alarms 25 --shift 10 --latest 5", "shifts 1 to 3: 25 alarms"),
+    ("--alarms 25 --shift 10 --latest 1000", "shifts 1 to 3: 25 alarms"),
+    ("--alarms 45 --shift 10", "shifts 3 to 5: 25 alarms"),
+    ("--alarms 25 --shift 9223372036854775807", "shifts 1 to 1: 25 alarms"),
+  )
+
+  expect heading(arguments) == "{expected}, 4,096 counters each"
+}
+
+test "a shift only ends if more alarms are to come" {
+  (arguments, expected) = each(
+    ("--alarms 0 --shift 10", "shifts 1 to 1: 0 alarms"),
+    ("--alarms 10000 --shift 5000 --latest 1", "shifts 2 to 2: 5,000 alarms"),
+    ("--alarms 2000 --shift 1", "shifts 1998 to 2000: 3 alarms"),
+  )
+
+  expect heading("{arguments} --counters 8") == "{expected}, 8 counters each"
+}
+
+test "bad shifts are usage errors" {
+  arguments = each(
+    "--shift 0",
+    "--shift -1",
+    "--latest 2",
+    "--latest 3",
+    "--shift 10 --latest 0",
+    "--shift 10 --latest 1001",
+  )
+
+  expect run_demo(arguments) == (2, "")
+}
+
+test "every row of a report on shifts is true of those shifts" (
+  seed: Int,
+  counters: SomeCounters,
+  top: FewPlaces,
+) {
+  (code, output) =
+    run_demo("--alarms 2000 --shift 600 --counters {counters} --top {top} --seed {seed}")
+  expect code == 0 and output.contains("  at least  at most  place\n")
+
+  rows = table_of(output).map(cells => {
+    [place, name, at_least, at_most, verdict] = cells else panic("a row has five cells")
+    count = number(at_most)
+    PrintedRow { place: number(place), name, count, error: count - number(at_least), verdict }
+  })
+
+  check_rows(rows, true_counts(2000, seed, skipped: 600), top)
+}
