@@ -1,0 +1,19 @@
+#!/bin/sh
+# Checks the built demo's report on the last three of eighteen shifts, of a million alarms each.
+set -eu
+
+folder=$(mktemp -d)
+trap 'rm -r "$folder"' EXIT
+
+stet build demo/main.stet -o "$folder/demo"
+"$folder/demo" --alarms 18000000 --shift 1000000 --top 3 > "$folder/report"
+diff - "$folder/report" <<'END'
+shifts 16 to 18: 3,000,000 alarms, 4,096 counters each
+
+   fault                                         at least  at most  place
+1  line 19 palletizer, sensor 142: misalignment   307,828  307,828  certain
+2  line 8 inspector, sensor 244: high pressure    122,166  122,166  certain
+3  line 16 capper, sensor 487: misalignment        71,375   71,375  certain
+
+No untracked fault has more than 424.
+END
