@@ -10,7 +10,7 @@ must only panic explicitly
 import ./model { Row }
 
 part ranking, groups, lookup, shortcut, shifts, report
-part proofs/ranking, proofs/groups, proofs/lookup, proofs/shortcut
+part proofs/ranking, proofs/groups, proofs/lookup, proofs/shortcut, proofs/report
 
 // The code of a kind of fault. Every value is allowed.
 pub type Fault = u64

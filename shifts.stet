@@ -21,10 +21,25 @@ pub type ShiftLog {
   // The open shift's is the last. Until enough shifts have begun, the first few are unused.
   summaries: List<Summary>,
 }
+  claim @history.size == @open_shift and @open_shift >= 1 and @summaries.size == @shifts_kept
+  claim @summaries.sum(summary => summary.alarms) <= @alarms <= max_alarms
+  claim every method {
+    @capacity == old @capacity and @shifts_kept == old @shifts_kept
+  }
+
+  // Each shift that's kept has a summary of just its own alarms.
+  claim every at, summary in @summaries {
+    shift = @history.size - (@summaries.size - 1 - at)
+    summary.capacity == @capacity and if shift >= 1 { summary.stream == @history[shift - 1] }
+  }
 
 // Returns a log with shift 1 open, and all the memory that it will ever use. The seed only affects
 // speed, as a summary's does.
 pub fn ShiftLog.new(capacity: Capacity, shifts_kept: ShiftsKept, seed: u64 = 0) -> ShiftLog {
+  claim result.capacity == capacity and result.shifts_kept == shifts_kept
+  claim result.open_shift == 1 and result.history[0].is_empty() and result.alarms == 0
+  claim never panics
+
   ShiftLog {
     capacity,
     shifts_kept,
@@ -40,6 +55,11 @@ pub fn ShiftLog.oldest_shift(self) -> Int { max(@open_shift - @shifts_kept + 1, 
 
 // Counts one alarm in the open shift.
 pub inline fn ShiftLog.record(edit self, fault: Fault) {
+  claim @history == with_more_alarms(old @history, [fault])
+  claim @alarms == old @alarms + 1
+  claim never panics except [too_many_alarms]
+  claim if old @alarms < max_alarms { too_many_alarms never called }
+  claim terminates
   claim never allocates
   claim never frees
 
@@ -51,6 +71,11 @@ pub inline fn ShiftLog.record(edit self, fault: Fault) {
 
 // Counts a batch in the open shift, exactly as `record` would one by one, and usually faster.
 pub fn ShiftLog.record_all(edit self, faults: [Fault]) {
+  claim @history == with_more_alarms(old @history, faults)
+  claim @alarms == old @alarms + faults.size
+  claim never panics except [too_many_alarms]
+  claim if old @alarms + faults.size <= max_alarms { too_many_alarms never called }
+  claim terminates
   claim never allocates
   claim never frees
 
@@ -69,6 +94,11 @@ pub spec fn with_more_alarms(history: [List<Fault>], faults: [Fault]) -> [List<F
 // Ends the open shift, even if it's empty, and opens the next. If too many would be kept, the
 // oldest is dropped for good. It takes time in proportion to the counters plus the shifts kept.
 pub fn ShiftLog.end_shift(edit self) {
+  claim @history == old @history + [[]] and @open_shift == old @open_shift + 1
+  claim @alarms == old @alarms
+  claim never panics except [too_many_shifts]
+  claim if old @open_shift < Int.max_value() { too_many_shifts never called }
+  claim terminates
   claim never allocates
   claim never frees
 
@@ -83,6 +113,19 @@ fn too_many_shifts() -> never { panic("a log can't number that many shifts") }
 // Reports on the shifts from `first` to `last`, which may be the open one. Returns none if that
 // span is backwards, or isn't wholly kept.
 pub fn ShiftLog.report(self, first: Int, last: Int) -> SpanReport? {
+  claim (result is not none)
+    == (1 <= first <= last <= @open_shift and @open_shift - first < @shifts_kept)
+
+  // It's made of a summary of each of the span's shifts, and nothing else.
+  claim if result is some(report) {
+    report.capacity == @capacity
+      and report.shifts.size == last - first + 1
+      and every at, shift in report.shifts { shift.stream == @history[first - 1 + at] }
+  }
+
+  claim never panics
+  claim terminates
+
   if not @oldest_shift() <= first <= last <= @open_shift { return none }
   SpanReport.of(@capacity, @summaries[@index_of(first)..@index_of(last) + 1])
 }
