@@ -3,7 +3,8 @@
 A fixed-size Space-Saving summary that names the commonest faults in an endless stream of alarms, and
 says how far each count could be off. When every counter is taken, an untracked fault takes over a
 smallest one, and inherits its count as possible error. An alarm takes constant time on average, and
-allocates nothing.
+allocates nothing. A shift log keeps a summary for each of the latest shifts, and reports on any span
+of them.
 
 Add it to your project with `stet add DIR plant/plantfaults`, where DIR is this folder.
 
@@ -42,6 +43,53 @@ error is ever above `alarms / n`.
 | `leaders(limit)` | Lists the highest counts, highest first. If a leader `is_certain`, no fault that's left off the list has occurred more often. That says nothing about the order within the list. |
 | `alarms`, `capacity`, `tracked()` | How many alarms were seen, how many counters there are, and how many are taken. |
 
+## The latest shifts
+
+A summary never forgets, so old alarms can hide the part that needs mending today. A `ShiftLog`
+counts each shift as a new summary would, and drops the oldest when too many would be kept.
+
+```stet
+import plant/plantfaults { ShiftLog }
+
+fn main() {
+  var log = ShiftLog.new(2, 3)  // Two counters for each shift, and three shifts kept.
+  log.record_all([1, 1, 1, 1, 2, 3])
+  log.end_shift()
+  log.record_all([3, 3, 3, 4, 4])
+
+  report = log.report(log.oldest_shift(), log.open_shift) else panic("those shifts are kept")
+  for leader in report.leaders(10) {
+    range = leader.range
+    verdict = if leader.is_certain { "certain" } else { "in doubt" }
+    Console.print("fault {range.fault}: {range.at_least} to {range.at_most} times, {verdict}")
+  }
+}
+```
+```text
+fault 1: 4 to 6 times, certain
+fault 3: 4 to 5 times, certain
+fault 4: 2 to 4 times, in doubt
+```
+
+| Call on a log | What it does |
+|-|-|
+| `ShiftLog.new(capacity, shifts_kept, seed = 0)` | Makes a log with shift 1 open. It keeps from 1 to `max_shifts_kept` (1,000) shifts, counting the open one, and takes the memory for that many summaries at once. |
+| `record(fault)`, `record_all(faults)` | Count alarms in the open shift. |
+| `end_shift()` | Ends the open shift, even an empty one, and opens the next. It takes time in proportion to the counters plus the shifts kept: about 20 microseconds with 4,096 counters. |
+| `oldest_shift()`, `open_shift` | The numbers of the first and last shifts that are kept. |
+| `alarms`, `capacity`, `shifts_kept` | How many alarms the log has ever recorded, and the numbers that it was made with. |
+| `report(first, last)` | Returns a `SpanReport` on those shifts and all between, or none if the span is backwards or not wholly kept. The report stays as it is when the log changes. |
+
+| Call on a report | What it does |
+|-|-|
+| `alarms` | How many alarms the span had. |
+| `untracked_at_most` | The sum of its shifts' limits. No fault without a range has occurred more often. |
+| `range(fault)` | Returns a fault's `at_least` and `at_most`, or none if no shift of the span tracks it. A shift that tracks it adds its count minus its error to the first, and its count to the second. Any other adds its limit for untracked faults to the second, so these needn't add up to the alarms. |
+| `leaders(limit)` | Lists ranges by highest `at_most`, then highest `at_least`, then lowest code. A leader `is_certain` exactly when its `at_least` reaches `untracked_at_most` and every `at_most` that's left off the list. |
+
+A report visits every counter of its span, and `leaders` sorts every range, whatever the limit. For
+90 shifts with 4,096 counters that share no fault, the two take about 50 ms, and for 1,000 about 1 s.
+
 ## The demo
 
 demo/ simulates a bottling plant with a million kinds of fault. It has chronic faults, parts that wear
@@ -68,6 +116,22 @@ A fault that surely belongs on the list, but perhaps at another place, is "in to
 may not belong there is "in doubt". Try `--counters 100` and `--counters 30` to see those, and
 `--help` for the other options.
 
+With `--shift N`, a shift ends after N alarms, if more are to come. The report is then on the latest
+`--latest K` shifts (3 by default), or on all if there are fewer.
+
+```text
+$ tmp/demo --alarms 18000000 --shift 1000000 --top 3
+shifts 16 to 18: 3,000,000 alarms, 4,096 counters each
+
+   fault                                         at least  at most  place
+1  line 19 palletizer, sensor 142: misalignment   307,828  307,828  certain
+2  line 8 inspector, sensor 244: high pressure    122,166  122,166  certain
+3  line 16 capper, sensor 487: misalignment        71,375   71,375  certain
+
+No untracked fault has more than 424.
+Counting took 350 ms.
+```
+
 ## How it works
 
 The counters are ranked by count in one flat array. Those with equal counts stand side by side and
@@ -77,8 +141,12 @@ ranks (lookup.stet). Nearly nine in ten of the plant's alarms either raise a cou
 no other, or take over the next smallest one. A shortcut counts both kinds by the same instructions,
 so the processor needn't guess which is coming (shortcut.stet).
 
-These are nanoseconds for each alarm, over twenty million alarms with 4,096 counters, on one core of
-a shared Xeon server, which is up to twice as slow when it's busy. test/full_size.stet prints them.
+When a shift ends, a log clears its oldest summary in place, for the next (shifts.stet). A report
+adds up each tracked fault's counters in one pass over the span (report.stet).
+
+These are a summary's nanoseconds for each alarm, over twenty million alarms with 4,096 counters, on
+one core of a shared Xeon server, which is up to twice as slow when it's busy. test/full_size.stet
+prints them.
 
 | Stream | `record_all` | `record` |
 |-|-:|-:|
@@ -95,7 +163,7 @@ bench/load.stet times ten rounds of the plant's alarms, with reports along the w
 
 ## What's proved and what's tested
 
-**Proved** of the calls above, for every capacity, seed and stream, and any mix of `record` and
+**Proved** of a summary's calls, for every capacity, seed and stream, and any mix of `record` and
 `record_all`:
 - A tracked fault's true count is between its count minus its error, and its count. That holds for
   `estimate` and `leaders`, which agree, and no error is above `alarms / capacity`.
@@ -114,12 +182,28 @@ bench/load.stet times ten rounds of the plant's alarms, with reports along the w
 - Recording and reading always end, however the faults collide. No index is out of range, not even a
   probe's, and nothing overflows.
 
-The compiler also checks that `record` and `record_all` never allocate or free memory. It does that
-for this package's own builds, and not again for a program that imports it, or for JavaScript.
+**Proved** of a log and its reports, after any mix of alarms, batches and ended shifts:
+- Each kept shift has a summary of just its own alarms, so all of the above holds for it.
+- A span gives a report exactly when it's wholly kept and isn't backwards.
+- A report's alarms, limit and ranges are the sums that its table gives.
+- A fault's true count in the span is within its range, or if it has none, at most `untracked_at_most`.
+- A fault that has occurred more often than the span's alarms divided by one shift's counters has a
+  range, and no range is wider than that.
+- The leaders come in their stated order, with none twice. A fault with a range is only left off for
+  lack of room, and never for one that should come after it.
+- A leader is certain exactly when the table says, and has then occurred at least as often as every
+  fault that's left off.
+- Neither the seed, the batches nor the alarms outside a span change its report's answers.
+- Recording, ending a shift and reporting always end, and only panic as listed at the end of this page.
 
-The claims are in plantfaults.stet and proved.stet. They take the true counts from a list of every
-alarm, which only exists in the proofs. The code is proved to hold the same rows as Space-Saving on a
-plain list (model.stet), and proofs/ says what the groups, the lookup and the shortcut keep true.
+The compiler also checks that `record`, `record_all` and `end_shift` never allocate or free memory, so
+a log's memory is fixed. It does that for this package's own builds, and not again for a program that
+imports it, or for JavaScript.
+
+The claims are in plantfaults.stet, shifts.stet, report.stet and proved.stet. They take the true counts
+from a list of every alarm, which only exists in the proofs. The code is proved to hold the same rows
+as Space-Saving on a plain list (model.stet), and proofs/ says what the groups, the lookup, the
+shortcut and a report's sums keep true.
 
 **Only tested:**
 - Constant time on average. The proofs say nothing of time, and codes that are chosen to collide under
@@ -127,15 +211,19 @@ plain list (model.stet), and proofs/ says what the groups, the lookup and the sh
   alarm then takes about 3,000 times as long. A test limits the probes of patterned codes through
   takeovers, with 16 to 65,534 counters. test/constant_time.stet fails if 256 times the counters make
   an alarm more than six times as slow, so it misses a cost that grows as slowly as a binary search's.
-- The demo and its plant. Its report is compared with the plant's true counts.
+  It tries a log too, with 256 times the shifts as well.
+- A report's time. test/long_spans.stet fails if listing every leader of 90 shifts takes a second.
+- The demo and its plant. Its reports are compared with the plant's true counts.
 
 The times and sizes on this page are only measured.
 
 The tests also check the proved rules, without the model. tests/rules.tests does that after every
 alarm of short streams, and test/full_size.stet checks the counts and the leaders after twenty
 million. That script and tests/same_as_plain.tests compare whole rankings with a plain version
-(tests/plain.stet).
+(tests/plain.stet). tests/shift_rules.tests compares every span of small logs with a plain report,
+and with the true counts.
 
-**Checked at run time,** with a panic: a capacity that's out of range, a negative `limit`, more than
-2^63 - 3 alarms, and overflow in `at_least()` of an Estimate that you made up. `Summary.new` and
-`leaders` can also run out of memory.
+**Checked at run time,** with a panic: a capacity or a number of shifts to keep that's out of range, a
+negative `limit`, more than 2^63 - 3 alarms in a summary or in a log's whole life, more than 2^63 - 1
+shifts, and overflow in `at_least()` of an Estimate that you made up. `new`, `report` and `leaders`
+can also run out of memory.
