@@ -95,6 +95,8 @@ inline fn Ranking.raise_front(
   claim @has_sound_groups()
 
   spec before = @counters
+
+  // A counter that breaks a tie finds a spare group, since there's one for each tie.
   proof tie_is_counted(before, front, floor_rank(before))
   @counters[front].count = count + 1
   @victim += Rank(front == @victim)

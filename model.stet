@@ -166,6 +166,8 @@ proof fn takeover_keeps_faith(rows: [Row], stream: [Fault], fault: Fault) {
 
   smallest = rows[victim].count
   prove front_of(taken_over(rows, victim, fault), victim) == victim
+
+  // The victim is at the front of its group already, so only its own row changes.
   prove raised(taken_over(rows, victim, fault), victim)
     == rows.with_item_at(victim, Row { fault, count: smallest + 1, error: smallest })
 }

@@ -133,6 +133,7 @@ pub fn Summary.record_all(edit self, faults: [Fault]) {
   // guessed wrong about an alarm.
   var homes = [no_slot; lookahead]
   for start in 0..faults.size by lookahead {
+    // The earlier chunks have been counted.
     invariant @ranking.summarizes(@capacity, @stream + faults[..min(start, faults.size)])
 
     chunk = faults[start..].first_items(lookahead)

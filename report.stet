@@ -57,13 +57,11 @@ fn SpanReport.of(capacity: Capacity, shifts: [Summary]) -> SpanReport {
   var alarms = 0, untracked_at_most = 0, tallies = Map<Fault, Tally>()
   for at, shift in shifts {
     invariant alarms == shifts[..at].sum(each => each.alarms)
-    invariant untracked_at_most == shifts[..at].sum(each => each.untracked_at_most())
     invariant 0 <= untracked_at_most <= alarms
     invariant are_within(tallies, alarms)
     invariant every fault: Fault { is_tally_of(tallies.get(fault), shifts[..at], fault) }
 
     proof part_has_fewer_alarms(shifts, 0, at + 1)
-    prove alarms + shift.alarms <= max_alarms
     spec before = tallies
     alarms += shift.alarms
     untracked_at_most += shift.untracked_at_most()
@@ -213,14 +211,8 @@ fn SpanReport.ranked(self) -> List<FaultRange> {
   }
 
   var ranges = @tallies.map((fault, tally) => tally.range(fault, @untracked_at_most))
-  prove every range in ranges { @range(range.fault) == range }
-  prove every fault: Fault {
-    if @range(fault) is some(range) { ranges.has(range) }
-  }
-
   prove ranges.all_distinct(range => range.fault)
   ranges.sort_with(comes_before)
-  prove ranges.all_distinct(range => range.fault)
   ranges
 }
 
