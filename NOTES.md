@@ -1,7 +1,11 @@
 # Notes
 
 ## Open questions
-None.
+- Should a fault that a minimum hides still be able to put a leader in doubt? For now it can. The
+  ticket says that the list is made from the remaining faults, but judging by those alone would break
+  rules 7 and 14. With 2 counters and the alarms 3, 3, 3, 2, 2, 2, 2, 2, 1, 3, 3, 3, fault 2 has 5 to 5
+  and fault 3 has 3 to 7. A minimum of 4 hides fault 3, which has really occurred 6 times, so fault 2
+  is listed but isn't certain. None of the ticket's cases settles this.
 
 ## What must always hold
 Of a summary, and so of each shift in a log:
@@ -13,7 +17,7 @@ Of a summary, and so of each shift in a log:
 5. A fault only loses its counter when all are taken and none has a smaller count.
 6. An alarm allocates nothing, and takes constant time on average, however many counters there are.
 7. The leaders come commonest first, and one that's called certain has occurred at least as often as
-   every fault that was left off the list.
+   every fault that was left off the list, even one that a minimum hides.
 8. No untracked fault has occurred more often than `untracked_at_most` says.
 9. Recording an alarm always ends, and never panics short of the limit on alarms.
 
@@ -27,11 +31,21 @@ Of a shift log:
     range, and no range is wider than that figure.
 14. A span's leaders come by highest "at most", then highest "at least", then lowest code. One is
     certain exactly when its "at least" reaches the limit for untracked faults and every "at most"
-    left off the list. It has then occurred at least as often as every fault left off.
+    left off the list, even a hidden fault's. It has then occurred at least as often as every fault
+    left off.
 15. A span that's backwards, or not wholly kept, gives no report and no panic. Any other gives one.
 16. A log's memory is fixed when it's made. Neither an alarm nor ending a shift allocates, and an alarm
     takes constant time on average.
 17. The limit on alarms covers a log's whole life, including the shifts that it has dropped.
+
+Of the leaders of a summary or a span, with a minimum:
+
+18. A fault is hidden if its "at least" is below the minimum, so every listed fault has really occurred
+    at least that often.
+19. A fault whose "at least" reaches the minimum is only left off for lack of room. Those that are
+    listed keep their order and their figures.
+20. Hiding only affects that one list. Giving no minimum is the same as giving 0, which hides nothing
+    and takes no extra time.
 
 ## Other rules
 - Faults with equal counts are listed in no promised order, but the same alarms always give the same
