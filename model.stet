@@ -62,6 +62,11 @@ pub spec fn front_of(rows: [Row], at: Int) -> Int {
   rows.find_where(row => row.count <= rows[at].count) else at
 }
 
+// The rows that a minimum doesn't hide, in the same order.
+pub spec fn reaching(rows: [Row], minimum: Int) -> [Row] {
+  rows.filter(row => row.count - row.error >= minimum)
+}
+
 // Whether the rows tell the truth about a stream.
 pub spec fn is_faithful(rows: [Row], stream: [Fault]) -> Bool {
   rows.size > 0

@@ -39,8 +39,8 @@ pub fn Estimate.at_least(self) -> Int {
 pub data Leader {
   estimate: Estimate,
 
-  // Whether it has surely occurred at least as often as every fault that was left off the list. If
-  // not, it may owe its place to its error.
+  // Whether it has surely occurred at least as often as every fault that was left off the list,
+  // even a hidden one. If not, it may owe its place to its error, or to the minimum.
   is_certain: Bool,
 }
 
@@ -202,14 +202,20 @@ pub fn Summary.untracked_at_most(self) -> Int {
   @ranking.counters[@ranking.victim].count
 }
 
-// Returns the faults with the highest counts, highest first. There are fewer than `limit` only if
-// fewer are tracked. It takes time in proportion to the list's size, since the counters are already
-// in order.
-pub fn Summary.leaders(self, limit: Int) -> List<Leader> {
-  require limit >= 0
+// Returns the faults with the highest counts, highest first, and hides any whose `at_least()` is
+// below `minimum`. There are fewer than `limit` only if fewer remain. It takes time in proportion
+// to the list's size plus the hidden faults that it passes, since the counters are already in
+// order.
+pub fn Summary.leaders(self, limit: Int, minimum: Int = 0) -> List<Leader> {
+  require limit >= 0, minimum >= 0
 
-  claim result.size == min(limit, @tracked())
+  claim result.size <= min(limit, @tracked())
+  claim if minimum == 0 { result.size == min(limit, @tracked()) }
   claim every leader in result { @estimate(leader.estimate.fault) == leader.estimate }
+
+  // Each one is known to reach the minimum, and has really occurred that often.
+  claim every leader in result { leader.estimate.count - leader.estimate.error >= minimum }
+  claim every leader in result { @occurrences(leader.estimate.fault) >= minimum }
 
   // They come commonest first, and none is listed twice.
   claim every later in 0..result.size {
@@ -219,14 +225,20 @@ pub fn Summary.leaders(self, limit: Int) -> List<Leader> {
     }
   }
 
-  // A tracked fault is only left off for lack of room, and never for one with a lower count.
+  // A tracked fault that reaches the minimum is only left off for lack of room, and never for one
+  // with a lower count.
   claim every fault: Fault {
-    if @estimate(fault) is some(found) and is_left_off(result, fault) {
-      limit < @tracked() and every leader in result { leader.estimate.count >= found.count }
+    if @estimate(fault) is some(found)
+        and found.count - found.error >= minimum
+        and is_left_off(result, fault) {
+      result.size == limit
+        and limit < @tracked()
+        and every leader in result { leader.estimate.count >= found.count }
     }
   }
 
-  // One that's called certain has occurred at least as often as every fault that was left off.
+  // One that's called certain has occurred at least as often as every fault that was left off, even
+  // a hidden one.
   claim every leader in result, fault: Fault {
     if leader.is_certain and is_left_off(result, fault) {
       @occurrences(leader.estimate.fault) >= @occurrences(fault)
@@ -242,29 +254,53 @@ pub fn Summary.leaders(self, limit: Int) -> List<Leader> {
   }
 
   // The counts add up to the alarms seen.
-  claim if limit >= @tracked() { result.sum(leader => leader.estimate.count) == @alarms }
+  claim if limit >= @tracked() and minimum == 0 {
+    result.sum(leader => leader.estimate.count) == @alarms
+  }
 
-  // They're the model's first rows, so ties come in the same order whatever the seed.
-  claim every at, leader in result { leader.estimate.row() == @ranking.rows()[at] }
+  // They're the first of the model's rows that remain, so ties come in the same order whatever the
+  // seed or the minimum.
+  spec remaining = model.reaching(@ranking.rows()[..@tracked()], minimum)
+  claim result.size == min(limit, remaining.size)
+  claim every at, leader in result { leader.estimate.row() == remaining[at] }
 
   claim never panics
   claim terminates
 
   proof rows_are_faithful(self)
-  listed = min(limit, @tracked())
-  unlisted_at_most = if listed < @capacity {
-    @ranking.counters[first_rank + listed].count
+  taken = @ranking.counters[first_rank..first_rank + @tracked()]
+
+  // A hidden fault may be commoner than a listed one, so it's a rival like any other that's left
+  // off.
+  var first_left_off = min(limit, taken.size)
+  if minimum > 0
+      and taken[..first_left_off].find_where(each => each.is_below(minimum)) is some(at) {
+    first_left_off = at
+  }
+
+  unlisted_at_most = if first_left_off < taken.size {
+    taken[first_left_off].count
   } else {
     @untracked_at_most()
   }
 
-  leaders = @ranking.counters[first_rank..first_rank + listed].map(counter => {
-    estimate = counter.estimate()
-    Leader { estimate, is_certain: estimate.at_least() >= unlisted_at_most }
-  })
+  var leaders = taken[..first_left_off].map(counter => counter.leader(unlisted_at_most))
 
-  proof if limit >= @tracked() { leaders_add_up(leaders, @ranking.rows()) }
+  // Later faults move up into the room that the hidden ones leave.
+  for counter in taken[first_left_off..] {
+    if leaders.size == limit { break }
+    if not counter.is_below(minimum) { leaders.push(counter.leader(unlisted_at_most)) }
+  }
+
+  proof if limit >= @tracked() and minimum == 0 { leaders_add_up(leaders, @ranking.rows()) }
   leaders
+}
+
+fn Counter.is_below(self, minimum: Int) -> Bool { @estimate().at_least() < minimum }
+
+fn Counter.leader(self, unlisted_at_most: Int) -> Leader {
+  estimate = @estimate()
+  Leader { estimate, is_certain: estimate.at_least() >= unlisted_at_most }
 }
 
 spec fn is_left_off(leaders: [Leader], fault: Fault) -> Bool {

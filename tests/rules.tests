@@ -40,7 +40,7 @@ fn Trial.record(edit self, fault: Fault) {
   @check_against_plain()
   @check_against_truth()
   for limit in [0, 1, 2, @plain.capacity - 1, @plain.capacity, @plain.capacity + 1] {
-    @check_leaders(limit)
+    @check_leaders(limit, 0)
   }
 }
 
@@ -71,9 +71,12 @@ fn Trial.check_against_truth(self) {
   expect @summary.untracked_at_most() * @plain.capacity <= @alarms
 }
 
-fn Trial.check_leaders(self, limit: Int) {
-  leaders = @summary.leaders(limit)
-  highest_counts = @plain.counters.map(each => each.count).sorted().reversed()
+fn Trial.check_leaders(self, limit: Int, minimum: Int) {
+  leaders = @summary.leaders(limit, minimum)
+  if minimum == 0 { expect @summary.leaders(limit) == leaders }
+
+  remaining = @plain.counters.filter(each => each.count - each.error >= minimum)
+  highest_counts = remaining.map(each => each.count).sorted().reversed()
   expect leaders.map(leader => leader.estimate.count) == highest_counts.first_items(limit)
 
   listed = Set.of(leaders.map(leader => leader.estimate.fault))
@@ -89,7 +92,7 @@ fn Trial.check_leaders(self, limit: Int) {
 
   for leader in leaders {
     Estimate { fault, count, error } = leader.estimate
-    expect @plain.counters.has(leader.estimate)
+    expect remaining.has(leader.estimate) and @truth[fault] >= minimum
     expect leader.is_certain == (count - error >= possible_rival)
     if leader.is_certain { expect @truth[fault] >= real_rival }
   }
@@ -120,7 +123,24 @@ test "the leaders are right for any limit that isn't negative" (
 ) {
   var trial = Trial.new(capacity)
   for fault in faults { trial.record(fault) }
-  trial.check_leaders(limit)
+  trial.check_leaders(limit, 0)
+}
+
+test "the leaders are right for every minimum, and ties keep their order" (
+  capacity: FewCounters,
+  faults: List<FewFaults>,
+) {
+  var trial = Trial.new(capacity)
+  for fault in faults { trial.record(fault) }
+
+  ranking = trial.summary.leaders(capacity).map(leader => leader.estimate)
+  for minimum in 0..=faults.size + 1 {
+    for limit in 0..=capacity + 1 {
+      trial.check_leaders(limit, minimum)
+      expect trial.summary.leaders(limit, minimum).map(leader => leader.estimate)
+        == ranking.filter(each => each.at_least() >= minimum).first_items(limit)
+    }
+  }
 }
 
 fn try_every_stream(trial: Trial, length: Int) {

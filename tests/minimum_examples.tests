@@ -1,0 +1,62 @@
+// Worked examples of a minimum for leaders. The project's owner gave the answers, apart from those
+// about a hidden rival.
+import plantfaults { Estimate, Fault, Summary }
+import sim
+import tasks
+
+fn example_summary() -> Summary {
+  var summary = Summary.new(3)
+  for (fault, times) in [(1, 10), (2, 1), (3, 4), (4, 4), (5, 2)] {
+    for _ in 0..times { summary.record(Fault(fault)) }
+  }
+
+  summary
+}
+
+// Returns each leader's fault, its "at least" and "at most", and whether it's certain.
+fn listed(summary: Summary, limit: Int, minimum: Int) -> List<(Fault, Int, Int, Bool)> {
+  summary.leaders(limit, minimum).map(leader => {
+    (leader.estimate.fault, leader.estimate.at_least(), leader.estimate.count, leader.is_certain)
+  })
+}
+
+test "a minimum that every fault reaches hides nothing" {
+  (summary, minimum) = (example_summary(), each(0, 2))
+  expect listed(summary, 10, minimum) == [(1, 10, 10, true), (5, 2, 6, false), (4, 4, 5, false)]
+  expect summary.leaders(10) == summary.leaders(10, minimum)
+}
+
+test "a hidden fault doesn't use up the limit, and is still counted" {
+  summary = example_summary()
+  expect listed(summary, 2, 3) == [(1, 10, 10, true), (4, 4, 5, false)]
+  expect summary.estimate(5) == Estimate { fault: 5, count: 6, error: 4 }
+  expect summary.alarms == 21 and summary.untracked_at_most() == 5
+}
+
+test "a fault that exactly reaches the minimum stays" {
+  expect listed(example_summary(), 10, 10) == [(1, 10, 10, true)]
+}
+
+test "the list is empty if no fault remains, or none is asked for" {
+  (limit, minimum) = each((10, 11), (10, Int.max_value()), (0, 3))
+  expect listed(example_summary(), limit, minimum).is_empty()
+}
+
+test "a summary refuses a negative minimum, as it does a negative limit" {
+  (limit, minimum) = each((10, -1), (0, Int.min_value()), (-1, 0))
+  sim.allow_panics(1)
+  expect tasks.isolated(() => example_summary().leaders(limit, minimum)) fails tasks.StopReport {
+    ..,
+  }
+}
+
+// With 2 counters, fault 3 is only known to have occurred 3 times. Really it has 6, and fault 2
+// has 5.
+const hidden_rival: List<Fault> = [3, 3, 3, 2, 2, 2, 2, 2, 1, 3, 3, 3]
+
+test "hiding a commoner fault doesn't make a summary's leader certain" {
+  var summary = Summary.new(2)
+  summary.record_all(hidden_rival)
+  expect listed(summary, 2, 0) == [(3, 3, 7, false), (2, 5, 5, true)]
+  expect listed(summary, each(1, 2), 4) == [(2, 5, 5, false)]
+}
