@@ -9,7 +9,8 @@ pub data FaultRange { fault: Fault, at_least: Int, at_most: Int }
 pub data SpanLeader {
   range: FaultRange,
 
-  // Whether it has surely occurred at least as often as every fault that was left off the list.
+  // Whether it has surely occurred at least as often as every fault that was left off the list,
+  // even a hidden one.
   is_certain: Bool,
 }
 
@@ -112,7 +113,8 @@ pub fn SpanReport.range(self, fault: Fault) -> FaultRange? {
 
   // A fault's true count is within its range, or else at most the limit for untracked faults.
   claim if result is some(range) {
-    range.at_least <= @occurrences(fault) <= range.at_most and range.at_most >= @untracked_at_most
+    0 <= range.at_least <= @occurrences(fault) <= range.at_most
+      and range.at_most >= @untracked_at_most
   } else {
     @occurrences(fault) <= @untracked_at_most
   }
@@ -132,22 +134,28 @@ fn Tally.range(self, fault: Fault, untracked_at_most: Int) -> FaultRange {
   FaultRange { fault, at_least: @at_least, at_most: untracked_at_most + @excess }
 }
 
-// Returns the first faults by highest "at most", then highest "at least", then lowest code. There
-// are fewer than `limit` only if fewer have a range. It sorts all the ranges, whatever the limit.
-pub fn SpanReport.leaders(self, limit: Int) -> List<SpanLeader> {
-  require limit >= 0
+// Returns the first faults by highest "at most", then highest "at least", then lowest code, and
+// hides any whose "at least" is below `minimum`. There are fewer than `limit` only if fewer remain.
+// It sorts all the ranges, whatever the limit and the minimum.
+pub fn SpanReport.leaders(self, limit: Int, minimum: Int = 0) -> List<SpanLeader> {
+  require limit >= 0, minimum >= 0
 
   claim result.size <= limit
   claim every leader in result { @range(leader.range.fault) == leader.range }
+
+  // Each one is known to reach the minimum, and has really occurred that often.
+  claim every leader in result { leader.range.at_least >= minimum }
+  claim every leader in result { @occurrences(leader.range.fault) >= minimum }
 
   // They come in order, so none is listed twice.
   claim every later in 0..result.size {
     every earlier in 0..later { outranks(result[earlier].range, result[later].range) }
   }
 
-  // A fault with a range is only left off for lack of room, and never for one that it outranks.
+  // A fault whose range reaches the minimum is only left off for lack of room, and never for one
+  // that it outranks.
   claim every fault: Fault {
-    if @range(fault) is some(range) and is_unlisted(result, fault) {
+    if @range(fault) is some(range) and range.at_least >= minimum and is_unlisted(result, fault) {
       result.size == limit and every leader in result { outranks(leader.range, range) }
     }
   }
@@ -162,7 +170,8 @@ pub fn SpanReport.leaders(self, limit: Int) -> List<SpanLeader> {
       })
   }
 
-  // One that's called certain has occurred at least as often as every fault that was left off.
+  // One that's called certain has occurred at least as often as every fault that was left off, even
+  // a hidden one.
   claim every leader in result, fault: Fault {
     if leader.is_certain and is_unlisted(result, fault) {
       @occurrences(leader.range.fault) >= @occurrences(fault)
@@ -172,14 +181,18 @@ pub fn SpanReport.leaders(self, limit: Int) -> List<SpanLeader> {
   claim never panics
   claim terminates
 
-  ranges = @ranked()
-  unlisted_at_most = if limit < ranges.size { ranges[limit].at_most } else { @untracked_at_most }
-  leaders = ranges.first_items(limit).map(range => {
+  var ranges = @ranked()
+
+  // A hidden fault may be commoner than a listed one, so it's a rival like any other that's left
+  // off.
+  first_left_off =
+    ranges.first_items(limit).find_where(range => range.at_least < minimum) else limit
+  unlisted_at_most = ranges.get(first_left_off)?.at_most else @untracked_at_most
+
+  if minimum > 0 { ranges.retain(range => range.at_least >= minimum) }
+  ranges.first_items(limit).map(range => {
     SpanLeader { range, is_certain: range.at_least >= unlisted_at_most }
   })
-
-  prove if limit < ranges.size { is_unlisted(leaders, ranges[limit].fault) }
-  leaders
 }
 
 spec fn is_unlisted(leaders: [SpanLeader], fault: Fault) -> Bool {

@@ -1,6 +1,6 @@
 // Worked examples of a minimum for leaders. The project's owner gave the answers, apart from those
 // about a hidden rival.
-import plantfaults { Estimate, Fault, Summary }
+import plantfaults { Estimate, Fault, FaultRange, ShiftLog, SpanReport, Summary }
 import sim
 import tasks
 
@@ -59,4 +59,47 @@ test "hiding a commoner fault doesn't make a summary's leader certain" {
   summary.record_all(hidden_rival)
   expect listed(summary, 2, 0) == [(3, 3, 7, false), (2, 5, 5, true)]
   expect listed(summary, each(1, 2), 4) == [(2, 5, 5, false)]
+}
+
+const example_shifts: List<List<Fault>> = [[1, 1, 1, 1, 2, 3], [1, 1, 1, 4, 4], [5]]
+
+// Reports on all of the shifts, from a log with 2 counters that keeps 3.
+fn span_of(shifts: [List<Fault>]) -> SpanReport {
+  var log = ShiftLog.new(2, 3)
+  for at, faults in shifts {
+    if at > 0 { log.end_shift() }
+    log.record_all(faults)
+  }
+
+  log.report(1, shifts.size) else panic("those shifts are kept")
+}
+
+fn listed_in_span(report: SpanReport, limit: Int, minimum: Int) -> List<(Fault, Int, Int, Bool)> {
+  report.leaders(limit, minimum).map(leader => {
+    (leader.range.fault, leader.range.at_least, leader.range.at_most, leader.is_certain)
+  })
+}
+
+test "a span's later faults move up, and a hidden one keeps its range" {
+  report = span_of(example_shifts)
+  expect report.leaders(2) == report.leaders(2, 0)
+  expect listed_in_span(report, 2, 0) == [(1, 7, 7, true), (5, 1, 5, false)]
+  expect listed_in_span(report, 2, 2) == [(1, 7, 7, true), (4, 2, 4, false)]
+  expect listed_in_span(report, 2, 3) == [(1, 7, 7, true)]
+  expect listed_in_span(report, 2, Int.max_value()).is_empty()
+  expect report.range(5) == FaultRange { fault: 5, at_least: 1, at_most: 5 }
+}
+
+test "a span refuses a negative minimum, as it does a negative limit" {
+  (limit, minimum) = each((10, -1), (0, Int.min_value()), (-1, 0))
+  sim.allow_panics(1)
+  expect tasks.isolated(
+    () => span_of(example_shifts).leaders(limit, minimum)
+  ) fails tasks.StopReport { .. }
+}
+
+test "hiding a commoner fault doesn't make a span's leader certain" {
+  report = span_of([hidden_rival])
+  expect listed_in_span(report, 2, 0) == [(3, 3, 7, false), (2, 5, 5, true)]
+  expect listed_in_span(report, each(1, 2), 4) == [(2, 5, 5, false)]
 }

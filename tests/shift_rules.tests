@@ -52,22 +52,26 @@ fn check_range(report: SpanReport, plain: PlainReport, fault: Fault) {
 }
 
 // `faults` has every fault of the span, and some others.
-fn check_leaders(report: SpanReport, plain: PlainReport, faults: Set<Fault>) {
-  ranked = faults
-    .filter_map(fault => plain.range(fault))
+fn check_leaders(report: SpanReport, plain: PlainReport, faults: Set<Fault>, minimum: Int) {
+  ranges = faults.filter_map(fault => plain.range(fault))
+  ranked = ranges
+    .filter(range => range.at_least >= minimum)
     .sorted_by(range => (-range.at_most, -range.at_least, range.fault))
   for limit in [0, 1, 2, max(ranked.size - 1, 0), ranked.size, Int.max_value()] {
-    leaders = report.leaders(limit)
+    leaders = report.leaders(limit, minimum)
+    if minimum == 0 { expect report.leaders(limit) == leaders }
     expect leaders.map(leader => leader.range) == ranked.first_items(limit)
 
     left_off = faults.difference(Set.of(leaders.map(leader => leader.range.fault)))
+    unlisted = ranges.filter(range => left_off.has(range.fault))
     rivals = left_off.map(fault => plain.occurrences(fault))
     for leader in leaders {
       FaultRange { fault, at_least, .. } = leader.range
-      beats_unlisted = ranked[leaders.size..].all(other => at_least >= other.at_most)
+      beats_unlisted = unlisted.all(other => at_least >= other.at_most)
       expect leader.is_certain == (at_least >= plain.untracked_at_most() and beats_unlisted)
 
       occurred = plain.occurrences(fault)
+      expect occurred >= minimum
       if leader.is_certain { expect rivals.all(rival => occurred >= rival) }
     }
   }
@@ -89,7 +93,7 @@ fn check_spans(log: ShiftLog, capacity: Capacity, kept: ShiftsKept, history: [Li
       expect report.alarms == plain.stream.size
       expect report.untracked_at_most == plain.untracked_at_most()
       for fault in faults { check_range(report, plain, fault) }
-      check_leaders(report, plain, faults)
+      check_leaders(report, plain, faults, 0)
     }
   }
 }
@@ -144,6 +148,24 @@ test "the rules hold over busy shifts whose common faults change" (
   }
 
   check_steps(capacity, kept, seed, steps)
+}
+
+test "a span's leaders are right for every minimum" (
+  capacity: FewCounters,
+  shifts: [List<FewFaults>; 3],
+) {
+  var log = ShiftLog.new(capacity, 3)
+  span = shifts.map(shift => shift.map(fault => Fault(fault)))
+  for at, faults in span {
+    if at > 0 { log.end_shift() }
+    log.record_all(faults)
+  }
+
+  report = log.report(1, 3) else panic("those shifts are kept")
+  plain = PlainReport.of(capacity, span)
+  for minimum in 0..=plain.stream.size + 1 {
+    check_leaders(report, plain, Set.of(plain.stream), minimum)
+  }
 }
 
 test "a span with an end that's far out of range gives no report" {
