@@ -11,6 +11,7 @@ data Options {
   alarms: Size = 20_000_000,  // how many alarms the plant raises
   counters: Capacity = 4096,  // how many faults are tracked at a time
   top: Size = 12,             // how many leaders to list
+  minimum: Minimum = 0,       // hide faults that aren't known to have occurred this often
   seed: Int = 1,              // another seed gives another plant
   shift: ShiftSize?,          // end a shift after this many alarms, and report on the latest shifts
   latest: ShiftsKept?,        // how many shifts to report on, if not 3
@@ -18,6 +19,7 @@ data Options {
 
 Options is cli.Cli
 
+type Minimum = Int where it >= 0
 type ShiftSize = Int where it >= 1
 
 const default_latest = 3
@@ -41,7 +43,7 @@ fn run_without_shifts(options: Options) -> Duration {
   counting_time = raise_alarms(edit plant, options.alarms, batch => summary.record_all(batch))
 
   Console.print("{summary.alarms.with_commas()} alarms, {summary.capacity.with_commas()} counters")
-  leaders = summary.leaders(options.top).map(with_range)
+  leaders = summary.leaders(options.top, options.minimum).map(with_range)
   print_leaders(
     leaders,
     ("count", "error"),
@@ -67,7 +69,7 @@ fn run_in_shifts(options: Options, shift_size: ShiftSize) -> Duration {
   report = log.report(first, last) else panic("those shifts are kept")
   totals = "{report.alarms.with_commas()} alarms, {report.capacity.with_commas()} counters each"
   Console.print("shifts {first} to {last}: {totals}")
-  leaders = report.leaders(options.top)
+  leaders = report.leaders(options.top, options.minimum)
   print_leaders(leaders, ("at least", "at most"), range => (range.at_least, range.at_most))
   print_untracked(report.untracked_at_most)
   counting_time

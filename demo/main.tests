@@ -32,7 +32,10 @@ type PrintedRow { place: Int, name: Text, count: Int, error: Int, verdict: Text 
 fn printed_rows(alarms: Int, counters: Int, top: Int, seed: Int = 1) -> List<PrintedRow> {
   (code, output) = run_demo("--alarms {alarms} --counters {counters} --top {top} --seed {seed}")
   expect code == 0
+  summary_rows(output)
+}
 
+fn summary_rows(output: Str) -> List<PrintedRow> {
   table_of(output).map(cells => {
     [place, name, count, error, verdict] = cells else panic("a row has five cells")
     PrintedRow { place: number(place), name, count: number(count), error: number(error), verdict }
@@ -79,6 +82,10 @@ test "every row of the report is true of the plant" (
 
 fn check_rows(rows: [PrintedRow], truth: Map<Text, Int>, top: Int) {
   expect rows.size == min(top, truth.size)
+  check_places(rows, truth, top)
+}
+
+fn check_places(rows: [PrintedRow], truth: Map<Text, Int>, top: Int) {
   for row in rows {
     occurred = truth[row.name]
     expect row.count - row.error <= occurred <= row.count
@@ -160,12 +167,59 @@ test "every row of a report on shifts is true of those shifts" (
   (code, output) =
     run_demo("--alarms 2000 --shift 600 --counters {counters} --top {top} --seed {seed}")
   expect code == 0 and output.contains("  at least  at most  place\n")
+  check_rows(span_rows(output), true_counts(2000, seed, skipped: 600), top)
+}
 
-  rows = table_of(output).map(cells => {
+fn span_rows(output: Str) -> List<PrintedRow> {
+  table_of(output).map(cells => {
     [place, name, at_least, at_most, verdict] = cells else panic("a row has five cells")
     count = number(at_most)
     PrintedRow { place: number(place), name, count, error: count - number(at_least), verdict }
   })
+}
 
-  check_rows(rows, true_counts(2000, seed, skipped: 600), top)
+test "a minimum that no fault reaches leaves the headings and no rows" {
+  expected = """
+    25 alarms, 4,096 counters
+
+      fault  count  error  place
+
+    No untracked fault has more than 0.
+
+    """
+
+  expect run_demo("--alarms 25 --minimum {each(26, Int.max_value())}") == (0, expected)
+}
+
+test "a negative minimum is a usage error" {
+  expect run_demo(each("--minimum -1", "--shift 10 --minimum -1")) == (2, "")
+}
+
+// With these, some of the leaders are hidden and some aren't.
+type SomeMinimum = Int where 0 <= it <= 60
+
+test "a minimum only takes rows out, and the places are still true of the plant" (
+  seed: Int,
+  counters: SomeCounters,
+  top: FewPlaces,
+  minimum: SomeMinimum,
+  has_shifts: Bool,
+) {
+  (shift, skipped) = if has_shifts { ("--shift 600", 600) } else { ("", 0) }
+  arguments = "--alarms 2000 {shift} --counters {counters} --seed {seed}"
+  (_, whole) = run_demo("{arguments} --top 2000")
+  (code, output) = run_demo("{arguments} --top {top} --minimum {minimum}")
+  expect code == 0
+  expect output.lines().first() == whole.lines().first()
+  expect output.lines().last() == whole.lines().last()
+
+  all = if has_shifts { span_rows(whole) } else { summary_rows(whole) }
+  rows = if has_shifts { span_rows(output) } else { summary_rows(output) }
+  remaining = all.filter(row => row.count - row.error >= minimum)
+  expect rows.size == min(top, remaining.size)
+  for at, row in rows {
+    expect row == PrintedRow { ..remaining[at], place: at + 1, verdict: row.verdict }
+  }
+
+  check_places(rows, true_counts(2000, seed, skipped), rows.size)
 }
