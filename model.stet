@@ -130,6 +130,34 @@ pub proof fn smallest_is_at_most_mean(rows: [Row]) {
   claim rows[rows.size - 1].count * rows.size <= total(rows)
 }
 
+pub proof fn all_reach(rows: [Row], minimum: Int) {
+  require every row in rows { row.count - row.error >= minimum }
+  claim reaching(rows, minimum) == rows
+}
+
+// What remains of the first rows is the start of what remains of them all.
+pub proof fn reaching_grows(rows: [Row], minimum: Int, at: Int) {
+  require 0 <= at < rows.size
+
+  (before, row) = (reaching(rows[..at], minimum), rows[at])
+  claim reaching(rows[..at + 1], minimum)
+    == if row.count - row.error >= minimum { before + [row] } else { before }
+  claim reaching(rows, minimum) == before + reaching(rows[at..], minimum)
+
+  filter_join(rows[..at], rows[at..], each => each.count - each.error >= minimum)
+}
+
+pub proof fn first_reaching(rows: [Row], minimum: Int) {
+  require is_ranked(rows), has_no_repeats(rows), every row in rows { row.count > 0 }
+
+  remaining = reaching(rows, minimum)
+  claim is_ranked(remaining) and has_no_repeats(remaining)
+  claim every row in remaining { row.count - row.error >= minimum and rows.has(row) }
+  claim every row in rows {
+    if row.count - row.error >= minimum { remaining.has(row) }
+  }
+}
+
 pub proof fn alarm_is_a_hit(rows: [Row], fault: Fault, at: Int) {
   require has_no_repeats(rows), 0 <= at < rows.size, rows[at].tracks(fault)
   claim after_alarm(rows, fault) == raised(rows, at)

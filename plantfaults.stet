@@ -245,12 +245,13 @@ pub fn Summary.leaders(self, limit: Int, minimum: Int = 0) -> List<Leader> {
     }
   }
 
-  // One is only in doubt if the summary allows for a fault that was left off being commoner.
+  // One is in doubt exactly when the summary allows for a fault that was left off being commoner.
   claim every leader in result {
     at_least = leader.estimate.count - leader.estimate.error
-    leader.is_certain or @untracked_at_most() > at_least or any fault: Fault {
-      is_left_off(result, fault) and @estimate(fault) is some(rival) and rival.count > at_least
-    }
+    (not leader.is_certain)
+      == (@untracked_at_most() > at_least or any fault: Fault {
+        is_left_off(result, fault) and @estimate(fault) is some(rival) and rival.count > at_least
+      })
   }
 
   // The counts add up to the alarms seen.
@@ -287,9 +288,37 @@ pub fn Summary.leaders(self, limit: Int, minimum: Int = 0) -> List<Leader> {
   var leaders = taken[..first_left_off].map(counter => counter.leader(unlisted_at_most))
 
   // Later faults move up into the room that the hidden ones leave.
-  for counter in taken[first_left_off..] {
+  spec rows = @ranking.rows()[..@tracked()]
+  proof model.all_reach(rows[..first_left_off], minimum)
+  for rank in first_left_off..taken.size {
+    invariant leaders.size <= limit and are_rows(leaders, model.reaching(rows[..rank], minimum))
+    invariant every leader in leaders {
+      leader.is_certain == (leader.estimate.count - leader.estimate.error >= unlisted_at_most)
+    }
+
+    proof model.reaching_grows(rows, minimum, rank)
     if leaders.size == limit { break }
-    if not counter.is_below(minimum) { leaders.push(counter.leader(unlisted_at_most)) }
+    if not taken[rank].is_below(minimum) { leaders.push(taken[rank].leader(unlisted_at_most)) }
+  }
+
+  prove leaders.size == min(limit, remaining.size) and are_rows(leaders, remaining[..leaders.size])
+  proof model.first_reaching(rows, minimum)
+  prove every rank in 0..first_left_off { leaders[rank].estimate.fault == rows[rank].fault }
+  proof rows_left_off(leaders, remaining)
+  proof estimates_are_rows(self)
+  prove every row in rows {
+    if is_left_off(leaders, row.fault) { row.count <= unlisted_at_most }
+  }
+
+  prove unlisted_at_most >= @untracked_at_most()
+  prove every fault: Fault {
+    if is_left_off(leaders, fault) { @occurrences(fault) <= unlisted_at_most }
+  }
+
+  prove if first_left_off < taken.size {
+    is_left_off(leaders, rows[first_left_off].fault)
+      and @estimate(rows[first_left_off].fault) is some(rival)
+      and rival.count == unlisted_at_most
   }
 
   proof if limit >= @tracked() and minimum == 0 { leaders_add_up(leaders, @ranking.rows()) }

@@ -41,12 +41,27 @@ pub proof fn answers_follow_from_the_stream(
   other: Summary,
   fault: Fault,
   limit: Int,
+  minimum: Int,
 ) {
-  require one.capacity == other.capacity, one.stream == other.stream, limit >= 0
+  require one.capacity == other.capacity, one.stream == other.stream, limit >= 0, minimum >= 0
 
   claim one.estimate(fault) == other.estimate(fault)
   claim one.tracked() == other.tracked() and one.untracked_at_most() == other.untracked_at_most()
-  claim one.leaders(limit) == other.leaders(limit)
+  claim one.leaders(limit, minimum) == other.leaders(limit, minimum)
+
+  prove one.tracked() == other.tracked() and one.untracked_at_most() == other.untracked_at_most()
+  prove every each: Fault { one.estimate(each) == other.estimate(each) }
+
+  if one.leaders(limit, minimum) returns left and other.leaders(limit, minimum) returns right {
+    prove left.size == right.size
+    prove every at in 0..left.size { left[at].estimate == right[at].estimate }
+    prove every each: Fault {
+      (every leader in left { leader.estimate.fault != each })
+        == (every leader in right { leader.estimate.fault != each })
+    }
+
+    prove every at in 0..left.size { left[at].is_certain == right[at].is_certain }
+  }
 }
 
 // A report tells the truth about the alarms that were recorded in its span.
@@ -91,8 +106,9 @@ pub proof fn reports_follow_from_the_span(
   last: Int,
   fault: Fault,
   limit: Int,
+  minimum: Int,
 ) {
-  require one.capacity == other.capacity, limit >= 0
+  require one.capacity == other.capacity, limit >= 0, minimum >= 0
   require 1 <= first <= last <= min(one.open_shift, other.open_shift)
   require every at in first - 1..last { one.history[at] == other.history[at] }
 
@@ -100,7 +116,7 @@ pub proof fn reports_follow_from_the_span(
     left.alarms == right.alarms
       and left.untracked_at_most == right.untracked_at_most
       and left.range(fault) == right.range(fault)
-      and left.leaders(limit) == right.leaders(limit)
+      and left.leaders(limit, minimum) == right.leaders(limit, minimum)
   }
 
   if one.report(first, last) is some(left) and other.report(first, last) is some(right) {
@@ -109,7 +125,7 @@ pub proof fn reports_follow_from_the_span(
       sums_agree(left.shifts, right.shifts, each)
     }
 
-    leaders_follow_from_the_ranges(left, right, limit)
+    leaders_follow_from_the_ranges(left, right, limit, minimum)
   }
 }
 
@@ -132,18 +148,23 @@ proof fn sums_agree(left: [Summary], right: [Summary], fault: Fault) {
   rest = left.size - 1
   if rest >= 0 {
     sums_agree(left[..rest], right[..rest], fault)
-    answers_follow_from_the_stream(left[rest], right[rest], fault, 0)
+    answers_follow_from_the_stream(left[rest], right[rest], fault, 0, 0)
   }
 }
 
-proof fn leaders_follow_from_the_ranges(one: SpanReport, other: SpanReport, limit: Int) {
-  require one.untracked_at_most == other.untracked_at_most, limit >= 0
+proof fn leaders_follow_from_the_ranges(
+  one: SpanReport,
+  other: SpanReport,
+  limit: Int,
+  minimum: Int,
+) {
+  require one.untracked_at_most == other.untracked_at_most, limit >= 0, minimum >= 0
   require every fault: Fault { one.range(fault) == other.range(fault) }
-  claim one.leaders(limit) == other.leaders(limit)
+  claim one.leaders(limit, minimum) == other.leaders(limit, minimum)
 
-  (left, right) = (one.leaders(limit), other.leaders(limit))
+  (left, right) = (one.leaders(limit, minimum), other.leaders(limit, minimum))
   shared = min(left.size, right.size)
-  first_places_agree(one, other, limit, shared)
+  first_places_agree(one, other, limit, minimum, shared)
   prove if shared < left.size {
     every leader in right { leader.range.fault != left[shared].range.fault }
   }
@@ -152,22 +173,46 @@ proof fn leaders_follow_from_the_ranges(one: SpanReport, other: SpanReport, limi
     every leader in left { leader.range.fault != right[shared].range.fault }
   }
 
+  prove if shared < left.size {
+    other.range(left[shared].range.fault) == left[shared].range
+      and left[shared].range.at_least >= minimum
+  }
+
+  prove if shared < right.size {
+    one.range(right[shared].range.fault) == right[shared].range
+      and right[shared].range.at_least >= minimum
+  }
+
   prove left.size == right.size
+  prove every each: Fault {
+    (every leader in left { leader.range.fault != each })
+      == (every leader in right { leader.range.fault != each })
+  }
+
   prove every at in 0..shared { left[at].is_certain == right[at].is_certain }
 }
 
 // The order has no ties, so each place goes to the best range that has none of the earlier places.
-proof fn first_places_agree(one: SpanReport, other: SpanReport, limit: Int, places: Int) {
-  require limit >= 0, every fault: Fault { one.range(fault) == other.range(fault) }
-  require 0 <= places <= min(one.leaders(limit).size, other.leaders(limit).size)
+proof fn first_places_agree(
+  one: SpanReport,
+  other: SpanReport,
+  limit: Int,
+  minimum: Int,
+  places: Int,
+) {
+  require limit >= 0, minimum >= 0, every fault: Fault { one.range(fault) == other.range(fault) }
+  require 0 <= places <= min(one.leaders(limit, minimum).size, other.leaders(limit, minimum).size)
   decreases places
   claim every at in 0..places {
-    one.leaders(limit)[at].range == other.leaders(limit)[at].range
+    one.leaders(limit, minimum)[at].range == other.leaders(limit, minimum)[at].range
   }
 
   if places > 0 {
-    first_places_agree(one, other, limit, places - 1)
-    (left, right) = (one.leaders(limit)[places - 1].range, other.leaders(limit)[places - 1].range)
+    first_places_agree(one, other, limit, minimum, places - 1)
+    (left, right) = (
+      one.leaders(limit, minimum)[places - 1].range,
+      other.leaders(limit, minimum)[places - 1].range,
+    )
     prove other.range(left.fault) == left and one.range(right.fault) == right
     prove left == right
   }

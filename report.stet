@@ -189,10 +189,27 @@ pub fn SpanReport.leaders(self, limit: Int, minimum: Int = 0) -> List<SpanLeader
     ranges.first_items(limit).find_where(range => range.at_least < minimum) else limit
   unlisted_at_most = ranges.get(first_left_off)?.at_most else @untracked_at_most
 
+  spec all = ranges
   if minimum > 0 { ranges.retain(range => range.at_least >= minimum) }
-  ranges.first_items(limit).map(range => {
+  proof hiding_keeps_order(all, ranges, minimum, min(first_left_off, all.size))
+  leaders = ranges.first_items(limit).map(range => {
     SpanLeader { range, is_certain: range.at_least >= unlisted_at_most }
   })
+
+  proof ranges_left_off(leaders, ranges)
+  prove every at in 0..min(first_left_off, all.size) { leaders[at].range == all[at] }
+  prove if first_left_off < all.size { is_unlisted(leaders, all[first_left_off].fault) }
+  prove every range in all {
+    if is_unlisted(leaders, range.fault) { range.at_most <= unlisted_at_most }
+  }
+
+  prove every fault: Fault {
+    if @range(fault) is some(rival) and is_unlisted(leaders, fault) {
+      rival.at_most <= unlisted_at_most
+    }
+  }
+
+  leaders
 }
 
 spec fn is_unlisted(leaders: [SpanLeader], fault: Fault) -> Bool {
