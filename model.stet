@@ -143,11 +143,10 @@ pub proof fn reaching_grows(rows: [Row], minimum: Int, at: Int) {
   claim reaching(rows[..at + 1], minimum)
     == if row.count - row.error >= minimum { before + [row] } else { before }
   claim reaching(rows, minimum) == before + reaching(rows[at..], minimum)
-
-  filter_join(rows[..at], rows[at..], each => each.count - each.error >= minimum)
 }
 
-pub proof fn first_reaching(rows: [Row], minimum: Int) {
+// Hiding keeps the order, and takes out just the rows that are below the minimum.
+pub proof fn reaching_stays_ranked(rows: [Row], minimum: Int) {
   require is_ranked(rows), has_no_repeats(rows), every row in rows { row.count > 0 }
 
   remaining = reaching(rows, minimum)
@@ -198,7 +197,6 @@ proof fn takeover_keeps_faith(rows: [Row], stream: [Fault], fault: Fault) {
   claim is_faithful(raised(taken_over(rows, victim, fault), victim), stream + [fault])
 
   smallest = rows[victim].count
-  prove front_of(taken_over(rows, victim, fault), victim) == victim
 
   // The victim is at the front of its group already, so only its own row changes.
   prove raised(taken_over(rows, victim, fault), victim)

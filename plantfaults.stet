@@ -302,7 +302,7 @@ pub fn Summary.leaders(self, limit: Int, minimum: Int = 0) -> List<Leader> {
   }
 
   prove leaders.size == min(limit, remaining.size) and are_rows(leaders, remaining[..leaders.size])
-  proof model.first_reaching(rows, minimum)
+  proof model.reaching_stays_ranked(rows, minimum)
   prove every rank in 0..first_left_off { leaders[rank].estimate.fault == rows[rank].fault }
   proof rows_left_off(leaders, remaining)
   proof estimates_are_rows(self)
@@ -311,6 +311,8 @@ pub fn Summary.leaders(self, limit: Int, minimum: Int = 0) -> List<Leader> {
   }
 
   prove unlisted_at_most >= @untracked_at_most()
+
+  // This is why a certain leader is as common as any fault that's left off, hidden or not.
   prove every fault: Fault {
     if is_left_off(leaders, fault) { @occurrences(fault) <= unlisted_at_most }
   }

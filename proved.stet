@@ -169,6 +169,7 @@ proof fn leaders_follow_from_the_ranges(
     every leader in right { leader.range.fault != left[shared].range.fault }
   }
 
+  // Likewise the other way around, so neither list can be the longer.
   prove if shared < right.size {
     every leader in left { leader.range.fault != right[shared].range.fault }
   }

@@ -98,8 +98,6 @@ proof fn estimates_are_rows(summary: Summary) {
   claim every row in rows {
     summary.estimate(row.fault) is some(found) and found.row() == row
   }
-
-  rows_are_faithful(summary)
 }
 
 proof fn rows_left_off(leaders: [Leader], rows: [Row]) {

@@ -89,7 +89,6 @@ proof fn hiding_keeps_order(
   claim unmoved <= remaining.size and every at in 0..unmoved { remaining[at] == all[at] }
 
   filter_join(all[..unmoved], all[unmoved..], range => range.at_least >= minimum)
-  filter_all(all[..unmoved], range => range.at_least >= minimum)
 }
 
 proof fn ranges_left_off(leaders: [SpanLeader], ranges: [FaultRange]) {
