@@ -54,13 +54,18 @@ fn check_rules(summary: Summary, faults: [Fault]) {
   }
 
   check(total == alarms and summary.alarms == alarms, "the counts don't add up")
-  check_leaders(summary, truth)
+  for minimum in [0, 2, 1000, 100_000] { check_leaders(summary, truth, minimum) }
 }
 
-fn check_leaders(summary: Summary, truth: [Int]) {
+fn check_leaders(summary: Summary, truth: [Int], minimum: Int) {
+  hidden = summary.leaders(counters).count(leader => leader.estimate.at_least() < minimum)
   for limit in [10, 300, counters] {
-    leaders = summary.leaders(limit)
-    check(leaders.size == min(limit, summary.tracked()), "a leader is missing")
+    leaders = summary.leaders(limit, minimum)
+    check(leaders.size == min(limit, summary.tracked() - hidden), "a leader is missing")
+    check(
+      leaders.all(leader => truth[Int(leader.estimate.fault)] >= minimum),
+      "a leader is too rare",
+    )
     check(leaders.map(leader => -leader.estimate.count).is_sorted(), "the leaders are out of order")
 
     var unlisted = copy truth
