@@ -44,8 +44,8 @@ Of the leaders of a summary or a span, with a minimum:
     at least that often.
 19. A fault whose "at least" reaches the minimum is only left off for lack of room. Those that are
     listed keep their order and their figures.
-20. Hiding only affects that one list. Giving no minimum is the same as giving 0, which hides nothing
-    and takes no extra time.
+20. Hiding only affects that one list. Giving no minimum is the same as giving 0, which hides nothing.
+    A summary then takes time in proportion to the list's size, however many counters there are.
 
 ## Other rules
 - Faults with equal counts are listed in no promised order, but the same alarms always give the same

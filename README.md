@@ -40,7 +40,7 @@ error is ever above `alarms / n`.
 | `record_all(faults)` | Counts a batch, with the same result, and usually faster. |
 | `estimate(fault)` | Returns a tracked fault's `count` and `error`, or none. It has occurred between `at_least()` and `count` times. |
 | `untracked_at_most()` | No untracked fault has occurred more often than this. It's the smallest count, or 0 while a counter is free. |
-| `leaders(limit)` | Lists the highest counts, highest first. If a leader `is_certain`, no fault that's left off the list has occurred more often. That says nothing about the order within the list. |
+| `leaders(limit, minimum = 0)` | Lists the highest counts, highest first, without the faults whose `at_least()` is below the [minimum](#a-minimum). If a leader `is_certain`, no fault that's left off the list has occurred more often. That says nothing about the order within the list. |
 | `alarms`, `capacity`, `tracked()` | How many alarms were seen, how many counters there are, and how many are taken. |
 
 ## The latest shifts
@@ -85,10 +85,27 @@ fault 4: 2 to 4 times, in doubt
 | `alarms` | How many alarms the span had. |
 | `untracked_at_most` | The sum of its shifts' limits. No fault without a range has occurred more often. |
 | `range(fault)` | Returns a fault's `at_least` and `at_most`, or none if no shift of the span tracks it. A shift that tracks it adds its count minus its error to the first, and its count to the second. Any other adds its limit for untracked faults to the second, so these needn't add up to the alarms. |
-| `leaders(limit)` | Lists ranges by highest `at_most`, then highest `at_least`, then lowest code. A leader `is_certain` exactly when its `at_least` reaches `untracked_at_most` and every `at_most` that's left off the list. |
+| `leaders(limit, minimum = 0)` | Lists ranges by highest `at_most`, then highest `at_least`, then lowest code, without those whose `at_least` is below the [minimum](#a-minimum). A leader `is_certain` exactly when its `at_least` reaches `untracked_at_most` and every `at_most` that's left off the list. |
 
 A report visits every counter of its span, and `leaders` sorts every range, whatever the limit. For
 90 shifts with 4,096 counters that share no fault, the two take about 50 ms, and for 1,000 about 1 s.
+
+## A minimum
+
+A fault can have a high count and yet only be known to have occurred a few times. To leave those
+out, give the leaders of a summary or a span a minimum, as in `summary.leaders(10, minimum: 3)`. It
+may be any number that isn't negative.
+
+A fault is hidden if its "at least" is below the minimum. The others keep their order and their
+figures, and later ones move up, since hidden faults don't use up the limit. If none remains, the
+list is empty. Only that list is affected: a hidden fault is still counted, and its `estimate` or
+`range` can still be read.
+
+A hidden fault may really be commoner than a listed one, so for `is_certain` it counts as left off
+the list. Raising the minimum can therefore put a leader in doubt.
+
+A summary's `leaders` takes time in proportion to the list's size, plus the hidden faults that it
+passes, which may be all of them.
 
 ## The demo
 
@@ -115,6 +132,9 @@ The last three are worn parts. A place is "certain" if the errors can't change i
 A fault that surely belongs on the list, but perhaps at another place, is "in top 5", and one that
 may not belong there is "in doubt". Try `--counters 100` and `--counters 30` to see those, and
 `--help` for the other options.
+
+`--minimum N` hides the faults that aren't known to have occurred N times, with or without `--shift`.
+The rows are numbered without gaps, and the 5 in "in top 5" is how many are printed.
 
 With `--shift N`, a shift ends after N alarms, if more are to come. The report is then on the latest
 `--latest K` shifts (3 by default), or on all if there are fewer.
@@ -168,15 +188,17 @@ bench/load.stet times ten rounds of the plant's alarms, with reports along the w
 - A tracked fault's true count is between its count minus its error, and its count. That holds for
   `estimate` and `leaders`, which agree, and no error is above `alarms / capacity`.
 - A fault that has occurred more often than the alarms divided by the counters has an `estimate`.
-- The counts of all the leaders add up to the alarms seen.
+- With no minimum, the counts of all the leaders add up to the alarms seen.
 - No untracked fault has occurred more often than `untracked_at_most()`, and that's never above any
   count, or above `alarms / capacity`.
 - After `record`, its fault is tracked. Another fault only loses its counter to an untracked one, when
   all are taken and none has a smaller count.
-- The leaders come highest count first, with none twice. A tracked fault is only left off for lack of
-  room, and never for one with a lower count.
-- A certain leader has occurred at least as often as every fault that's left off. One is only in
-  doubt if its `at_least()` is below the count of a fault that's left off, or `untracked_at_most()`.
+- The leaders come highest count first, with none twice. Each one's `at_least()` reaches the minimum,
+  so it has really occurred that often. A tracked fault that reaches the minimum is only left off for
+  lack of room, and never for one with a lower count.
+- A certain leader has occurred at least as often as every fault that's left off, even a hidden one.
+  One is in doubt exactly when its `at_least()` is below the count of such a fault, or
+  `untracked_at_most()`.
 - The same alarms give the same answers, down to the order of ties, whatever the seed or the batches.
   The shortcut leaves the same faults, counts and errors, in the same order, as the general path.
 - Recording and reading always end, however the faults collide. No index is out of range, not even a
@@ -189,10 +211,11 @@ bench/load.stet times ten rounds of the plant's alarms, with reports along the w
 - A fault's true count in the span is within its range, or if it has none, at most `untracked_at_most`.
 - A fault that has occurred more often than the span's alarms divided by one shift's counters has a
   range, and no range is wider than that.
-- The leaders come in their stated order, with none twice. A fault with a range is only left off for
-  lack of room, and never for one that should come after it.
+- The leaders come in their stated order, with none twice. Each one's `at_least` reaches the minimum,
+  so it has really occurred that often. A fault whose `at_least` reaches the minimum is only left off
+  for lack of room, and never for one that should come after it.
 - A leader is certain exactly when the table says, and has then occurred at least as often as every
-  fault that's left off.
+  fault that's left off, even a hidden one.
 - Neither the seed, the batches nor the alarms outside a span change its report's answers.
 - Recording, ending a shift and reporting always end, and only panic as listed at the end of this page.
 
@@ -224,6 +247,6 @@ million. That script and tests/same_as_plain.tests compare whole rankings with a
 and with the true counts.
 
 **Checked at run time,** with a panic: a capacity or a number of shifts to keep that's out of range, a
-negative `limit`, more than 2^63 - 3 alarms in a summary or in a log's whole life, more than 2^63 - 1
-shifts, and overflow in `at_least()` of an Estimate that you made up. `new`, `report` and `leaders`
-can also run out of memory.
+negative `limit` or `minimum`, more than 2^63 - 3 alarms in a summary or in a log's whole life, more
+than 2^63 - 1 shifts, and overflow in `at_least()` of an Estimate that you made up. `new`, `report`
+and `leaders` can also run out of memory.
