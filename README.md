@@ -188,34 +188,36 @@ bench/load.stet times ten rounds of the plant's alarms, with reports along the w
 - A tracked fault's true count is between its count minus its error, and its count. That holds for
   `estimate` and `leaders`, which agree, and no error is above `alarms / capacity`.
 - A fault that has occurred more often than the alarms divided by the counters has an `estimate`.
-- With no minimum, the counts of all the leaders add up to the alarms seen.
+- The counts of all the tracked faults add up to the alarms seen.
 - No untracked fault has occurred more often than `untracked_at_most()`, and that's never above any
   count, or above `alarms / capacity`.
 - After `record`, its fault is tracked. Another fault only loses its counter to an untracked one, when
   all are taken and none has a smaller count.
 - The leaders come highest count first, with none twice. Each one's `at_least()` reaches the minimum,
-  so it has really occurred that often. A tracked fault that reaches the minimum is only left off for
-  lack of room, and never for one with a lower count.
+  so it has really occurred that often. A fault whose `at_least()` reaches the minimum is only left
+  off for lack of room, and never for one with a lower count.
 - A certain leader has occurred at least as often as every fault that's left off, even a hidden one.
-  One is in doubt exactly when its `at_least()` is below the count of such a fault, or
-  `untracked_at_most()`.
-- The same alarms give the same answers, down to the order of ties, whatever the seed or the batches.
-  The shortcut leaves the same faults, counts and errors, in the same order, as the general path.
-- Recording and reading always end, however the faults collide. No index is out of range, not even a
-  probe's, and nothing overflows.
+- A leader is certain exactly when its `at_least()` reaches both `untracked_at_most()` and the count
+  of every tracked fault that's left off.
+- The same alarms and capacity give the same answers, down to the order of ties, whatever the seed or
+  the batches.
+- Recording and reading always end, whatever the codes, and only panic as listed at the end of this page.
 
 **Proved** of a log and its reports, after any mix of alarms, batches and ended shifts:
 - Each kept shift has a summary of just its own alarms, so all of the above holds for it.
 - A span gives a report exactly when it's wholly kept and isn't backwards.
-- A report's alarms, limit and ranges are the sums that its table gives.
+- A report's `alarms`, `untracked_at_most` and ranges are added up from its shifts, as
+  [The latest shifts](#the-latest-shifts) describes.
 - A fault's true count in the span is within its range, or if it has none, at most `untracked_at_most`.
 - A fault that has occurred more often than the span's alarms divided by one shift's counters has a
   range, and no range is wider than that.
-- The leaders come in their stated order, with none twice. Each one's `at_least` reaches the minimum,
-  so it has really occurred that often. A fault whose `at_least` reaches the minimum is only left off
-  for lack of room, and never for one that should come after it.
-- A leader is certain exactly when the table says, and has then occurred at least as often as every
-  fault that's left off, even a hidden one.
+- The leaders come by highest `at_most`, then highest `at_least`, then lowest code, with none twice.
+- Each leader's `at_least` reaches the minimum, so it has really occurred that often. A fault whose
+  `at_least` reaches the minimum is only left off for lack of room, and never for one that should come
+  after it.
+- A leader is certain exactly when its `at_least` reaches both `untracked_at_most` and every `at_most`
+  that's left off. It has then occurred at least as often as every fault that's left off, even a
+  hidden one.
 - Neither the seed, the batches nor the alarms outside a span change its report's answers.
 - Recording, ending a shift and reporting always end, and only panic as listed at the end of this page.
 
@@ -224,9 +226,9 @@ a log's memory is fixed. It does that for this package's own builds, and not aga
 imports it, or for JavaScript.
 
 The claims are in plantfaults.stet, shifts.stet, report.stet and proved.stet. They take the true counts
-from a list of every alarm, which only exists in the proofs. The code is proved to hold the same rows
-as Space-Saving on a plain list (model.stet), and proofs/ says what the groups, the lookup, the
-shortcut and a report's sums keep true.
+from a list of every alarm, which only exists in the proofs. With or without the shortcut, the code is
+proved to hold the same rows as Space-Saving on a plain list (model.stet). proofs/ says what the
+groups, the lookup, the shortcut and a report's sums keep true.
 
 **Only tested:**
 - Constant time on average. The proofs say nothing of time, and codes that are chosen to collide under
