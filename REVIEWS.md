@@ -32,3 +32,35 @@ Neither is a wrong answer, and README.md gives the rule behind each.
 
 README.md also warns of codes that are chosen to collide. 4,097 of them took 11 microseconds an alarm
 under the default seed, and 6 ns under another. The owner has already settled that the seed stays optional.
+
+## 2027-01-07, second review, at 0d98358
+
+**No bug found.** It looked where the review above didn't, whose two questions are still open.
+
+### What was tried
+- Calls that give no minimum, against the commit before the ticket (4cd413f). An importing program got
+  the same answers, in the same time to within a few nanoseconds or the machine's noise. Its own claims
+  still prove, and it can still pass `leaders` as a function. The old demo, the new one, a `--dev` build
+  and `--minimum 0` printed the same reports for 400 sets of options.
+- Every stream of up to 10 alarms of the codes 0, 1, 2^63 and 2^64 - 1, with 1 to 4 counters, limits to 3
+  and minimums to 4, against the true counts. Each step went on from a copy of the summary.
+- Every history of up to 8 alarms or ended shifts in six small logs, also by copies, against a log with
+  another seed that was never copied. Eight tasks that shared a log lost no alarm.
+- A count, an error and a span's limit above 2^32, from 4.4 billion alarms. Counts that give every counter
+  its own group, and then merge them all, took 15 ns an alarm.
+- Codes that would collide under any seed: 91,520 bit differences, and a search among sets of 12 bits. None
+  was found, so the advice to pass a random seed held up.
+- README.md says that "never allocates" isn't checked again for an importer. An importer's own claim of it
+  passes, and a log of 1,000 shifts stayed at 416 MiB through 50,000 shifts and 250 million alarms.
+- `stet release` of the package and of a program that imports it, and `stet prove deps` there, all pass.
+- The demo with 963,808 rows (3 s), misspelled and malformed options, and a full disk, which it reports.
+
+### Noticed
+None of these is a wrong answer.
+- An importer that says `must not panic` can't be released, since `stet prove` counts even `Summary.new`
+  and `tracked` as able to panic. One that says `must only panic explicitly` can.
+- `end_shift` with 4,096 counters took 16 microseconds with 3 shifts kept, but 64 to 72 with 90 or 1,000.
+  README.md says about 20.
+- Reporting on 1,000 shifts that share no fault, and listing one leader, took 350 MiB beyond the log's 416.
+  README.md gives a report's time, but not its memory.
+- The demo prints "1 alarms".
