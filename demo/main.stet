@@ -1,7 +1,7 @@
 // Runs the simulated plant, and prints its commonest faults.
 import cli
 import plantfaults {
-  Capacity, Fault, FaultRange, Leader, ShiftLog, ShiftsKept, SpanLeader, Summary,
+  Capacity, Fault, FaultRange, Leader, ShiftLog, ShiftsKept, SpanLeader, SpanReport, Summary,
 }
 import unicode
 import ./plant { Plant, fault_name }
@@ -24,6 +24,12 @@ type ShiftSize = Int where it >= 1
 
 const default_latest = 3
 const batch_size = 4096
+
+// No alarm is recorded, and no shift is ended, without being timed. A log records through its open
+// shift's summary, so these cover it too.
+claim before Summary.record_all(_, _) inside time_of { true }
+claim before Summary.record(_, _) { false }
+claim before ShiftLog.end_shift(_) inside time_of { true }
 
 fn main() -> u8 {
   options = cli.read<Options>("demo") catch e { return cli.report(e) }
@@ -81,13 +87,23 @@ fn raise_alarms(edit plant: Plant, alarms: Int, record: fn([Fault])) -> Duration
   for raised in 0..alarms by batch_size {
     batch.clear()
     for _ in 0..min(batch_size, alarms - raised) { batch.push(plant.next_alarm()) }
-
-    start = Clock.monotonic()
-    record(batch)
-    time += Clock.monotonic() - start
+    time += time_of(() => record(batch))
   }
 
   time
+}
+
+// Does some of the counting, and returns how long it took.
+fn time_of(counting: fn()) -> Duration {
+  // Making up alarms, making a summary or a log, and reporting aren't counting.
+  claim Plant.next_alarm never called
+  claim Summary.new never called
+  claim Summary.leaders never called and ShiftLog.report never called
+  claim SpanReport.leaders never called
+
+  start = Clock.monotonic()
+  counting()
+  Clock.monotonic() - start
 }
 
 // A summary's leader has a range too, so both reports judge their places in the same way.

@@ -1,13 +1,16 @@
+import clock { FakeClock }
 import system { FakeEnv, FakeLog, FakeStdout }
 
 // Returns the exit code and the output.
 fn run_demo(arguments: Str) -> (u8, Text) {
   var stdout = FakeStdout.new()
-
-  // Damaged arguments could ask for billions of alarms, which is allowed but takes minutes.
-  env = FakeEnv { arguments: arguments.words().map(word => "{word}"), trusts_arguments: true }
-  code = with Console = edit stdout, Log = FakeLog.new(), Env = env { main() }
+  code = with Console = edit stdout, Log = FakeLog.new(), Env = env_with(arguments) { main() }
   (code, stdout.out.utf8_lossy())
+}
+
+fn env_with(arguments: Str) -> FakeEnv {
+  // Damaged arguments could ask for billions of alarms, which is allowed but takes minutes.
+  FakeEnv { arguments: arguments.words().map(word => "{word}"), trusts_arguments: true }
 }
 
 test "with too few counters, the report says which places are in doubt" {
@@ -222,4 +225,27 @@ test "a minimum only takes rows out, and the places are still true of the plant"
   }
 
   check_places(rows, true_counts(2000, seed, skipped), rows.size)
+}
+
+// With these, a shift may take several batches, and the log may drop shifts.
+type SomeAlarms = Int where 0 <= it <= 3 * batch_size
+type FewShifts = Int where 1 <= it <= 4
+
+// This clock moves on by 1 ms at each reading, so whatever is timed takes just that long.
+test "the time adds up every batch and every ended shift, even those that were dropped" (
+  alarms: SomeAlarms,
+  shift: ShiftSize?,
+  latest: FewShifts,
+) with Clock = FakeClock { step: 1 }, Console = FakeStdout.new(), Log = FakeLog.new() {
+  shifts = if shift is some(size) { "--shift {size} --latest {latest}" } else { "" }
+  code = with Env = env_with("--alarms {alarms} --counters 8 {shifts}") { main() }
+
+  var batches = 0, ended_shifts = 0, in_shift = 0
+  for _ in 0..alarms {
+    if in_shift == shift { (ended_shifts, in_shift) = (ended_shifts + 1, 0) }
+    if in_shift % batch_size == 0 { batches += 1 }
+    in_shift += 1
+  }
+
+  expect code == 0 and Log.lines == ["Counting took {batches + ended_shifts} ms."]
 }
