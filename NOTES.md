@@ -47,6 +47,10 @@ Of the leaders of a summary or a span, with a minimum:
 20. Hiding only affects that one list. Giving no minimum is the same as giving 0, which hides nothing.
     A summary then takes time in proportion to the list's size, however many counters there are.
 
+Of the demo:
+
+21. Its time includes all that was spent on recording alarms and ending shifts, even dropped ones.
+
 ## Other rules
 - Faults with equal counts are listed in no promised order, but the same alarms always give the same
   list, whatever the seed.

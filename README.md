@@ -152,6 +152,9 @@ No untracked fault has more than 424.
 Counting took 350 ms.
 ```
 
+The time covers recording the alarms and ending the shifts, including the shifts that were dropped.
+It leaves out making up the plant's alarms, making the summary or the log, and reporting.
+
 ## How it works
 
 The counters are ranked by count in one flat array. Those with equal counts stand side by side and
@@ -221,14 +224,18 @@ bench/load.stet times ten rounds of the plant's alarms, with reports along the w
 - Neither the seed, the batches nor the alarms outside a span change its report's answers.
 - Recording, ending a shift and reporting always end, and only panic as listed at the end of this page.
 
+**Proved** of the demo: it only records an alarm or ends a shift inside the function that times them
+(`time_of` in demo/main.stet). It never makes up an alarm, makes a summary or a log, asks for a report
+or lists leaders in there. That those times add up to the printed one is only tested.
+
 The compiler also checks that `record`, `record_all` and `end_shift` never allocate or free memory, so
 a log's memory is fixed. It does that for this package's own builds, and not again for a program that
 imports it, or for JavaScript.
 
-The claims are in plantfaults.stet, shifts.stet, report.stet and proved.stet. They take the true counts
-from a list of every alarm, which only exists in the proofs. With or without the shortcut, the code is
-proved to hold the same rows as Space-Saving on a plain list (model.stet). proofs/ says what the
-groups, the lookup, the shortcut and a report's sums keep true.
+The package's claims are in plantfaults.stet, shifts.stet, report.stet and proved.stet. They take the
+true counts from a list of every alarm, which only exists in the proofs. With or without the shortcut,
+the code is proved to hold the same rows as Space-Saving on a plain list (model.stet). proofs/ says what
+the groups, the lookup, the shortcut and a report's sums keep true.
 
 **Only tested:**
 - Constant time on average. The proofs say nothing of time, and codes that are chosen to collide under
@@ -238,7 +245,8 @@ groups, the lookup, the shortcut and a report's sums keep true.
   an alarm more than six times as slow, so it misses a cost that grows as slowly as a binary search's.
   It tries a log too, with 256 times the shifts as well.
 - A report's time. test/long_spans.stet fails if listing every leader of 90 shifts takes a second.
-- The demo and its plant. Its reports are compared with the plant's true counts.
+- The rest of the demo, and its plant. Its reports are compared with the plant's true counts.
+  test/demo_time.sh compares its time with the whole run's, when shifts are short.
 
 The times and sizes on this page are only measured.
 

@@ -59,7 +59,7 @@ fn run_without_shifts(options: Options) -> Duration {
   counting_time
 }
 
-// Reports on the latest shifts, and returns how long all the alarms took to count.
+// Reports on the latest shifts, and returns how long it took to count and end all the shifts.
 fn run_in_shifts(options: Options, shift_size: ShiftSize) -> Duration {
   // A log takes the memory for all its shifts at once, so it keeps no more than there will be.
   shifts = max(options.alarms.ceil_div(shift_size), 1)
@@ -68,7 +68,7 @@ fn run_in_shifts(options: Options, shift_size: ShiftSize) -> Duration {
   while log.alarms < options.alarms {
     size = min(shift_size, options.alarms - log.alarms)
     counting_time += raise_alarms(edit plant, size, batch => log.record_all(batch))
-    if log.alarms < options.alarms { log.end_shift() }
+    if log.alarms < options.alarms { counting_time += time_of(() => log.end_shift()) }
   }
 
   (first, last) = (log.oldest_shift(), log.open_shift)
