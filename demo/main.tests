@@ -249,3 +249,31 @@ test "the time adds up every batch and every ended shift, even those that were d
 
   expect code == 0 and Log.lines == ["Counting took {batches + ended_shifts} ms."]
 }
+
+test "the first line only says \"alarm\" or \"counter\" of exactly one" {
+  (arguments, expected) = each(
+    ("--alarms 1 --counters 1", "1 alarm, 1 counter"),
+    ("--alarms 0 --counters 1", "0 alarms, 1 counter"),
+    ("--alarms 1 --counters 2", "1 alarm, 2 counters"),
+    ("--alarms 1001 --counters 21", "1,001 alarms, 21 counters"),
+    ("--alarms 1 --counters 1 --shift 1", "shifts 1 to 1: 1 alarm, 1 counter each"),
+    ("--alarms 3 --shift 2 --latest 1", "shifts 2 to 2: 1 alarm, 4,096 counters each"),
+    ("--alarms 2 --shift 1 --counters 1", "shifts 1 to 2: 2 alarms, 1 counter each"),
+  )
+
+  expect heading(arguments) == expected
+}
+
+test "one alarm in one counter is counted exactly" {
+  expected = """
+    1 alarm, 1 counter
+
+       fault                                  count  error  place
+    1  line 1 mixer, sensor 13: misalignment      1      0  certain
+
+    No untracked fault has more than 1.
+
+    """
+
+  expect run_demo("--alarms 1 --counters 1") == (0, expected)
+}
