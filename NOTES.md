@@ -54,5 +54,7 @@ Of the demo:
 ## Other rules
 - Faults with equal counts are listed in no promised order, but the same alarms always give the same
   list, whatever the seed.
+- The demo's first line says "1 alarm" and "1 counter", and uses the plural for every other number,
+  including 0. A single shift is still "shifts 2 to 2".
 - The demo prints shift numbers without commas, as it does places: "shifts 1998 to 2000".
 - With `--shift` and no alarms, the demo reports on shift 1, which is empty.

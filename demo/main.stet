@@ -48,7 +48,7 @@ fn run_without_shifts(options: Options) -> Duration {
   var plant = Plant.new(options.seed), summary = Summary.new(options.counters)
   counting_time = raise_alarms(edit plant, options.alarms, batch => summary.record_all(batch))
 
-  Console.print("{summary.alarms.with_commas()} alarms, {summary.capacity.with_commas()} counters")
+  Console.print(totals(summary.alarms, summary.capacity))
   leaders = summary.leaders(options.top, options.minimum).map(with_range)
   print_leaders(
     leaders,
@@ -73,8 +73,7 @@ fn run_in_shifts(options: Options, shift_size: ShiftSize) -> Duration {
 
   (first, last) = (log.oldest_shift(), log.open_shift)
   report = log.report(first, last) else panic("those shifts are kept")
-  totals = "{report.alarms.with_commas()} alarms, {report.capacity.with_commas()} counters each"
-  Console.print("shifts {first} to {last}: {totals}")
+  Console.print("shifts {first} to {last}: {totals(report.alarms, report.capacity)} each")
   leaders = report.leaders(options.top, options.minimum)
   print_leaders(leaders, ("at least", "at most"), range => (range.at_least, range.at_most))
   print_untracked(report.untracked_at_most)
@@ -104,6 +103,10 @@ fn time_of(counting: fn()) -> Duration {
   start = Clock.monotonic()
   counting()
   Clock.monotonic() - start
+}
+
+fn totals(alarms: Int, counters: Capacity) -> Text {
+  "{alarms.with_noun("alarm")}, {counters.with_noun("counter")}"
 }
 
 // A summary's leader has a range too, so both reports judge their places in the same way.
