@@ -1,11 +1,7 @@
 # Notes
 
 ## Open questions
-- Should a fault that a minimum hides still be able to put a leader in doubt? For now it can. The
-  ticket says that the list is made from the remaining faults, but judging by those alone would break
-  rules 7 and 14. With 2 counters and the alarms 3, 3, 3, 2, 2, 2, 2, 2, 1, 3, 3, 3, fault 2 has 5 to 5
-  and fault 3 has 3 to 7. A minimum of 4 hides fault 3, which has really occurred 6 times, so fault 2
-  is listed but isn't certain. None of the ticket's cases settles this.
+None.
 
 ## What must always hold
 Of a summary, and so of each shift in a log:

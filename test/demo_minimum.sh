@@ -23,6 +23,25 @@ diff - "$folder/report" <<'END'
 No untracked fault has more than 177,821.
 END
 
+# A hidden fault has 44,664 to 207,954, so it puts the ninth in doubt.
+"$folder/demo" --counters 100 --minimum 100000 > "$folder/report"
+diff - "$folder/report" <<'END'
+20,000,000 alarms, 100 counters
+
+   fault                                            count    error  place
+1  line 8 inspector, sensor 244: high pressure    852,674        0  certain
+2  line 19 palletizer, sensor 142: misalignment   521,278  109,379  in top 9
+3  line 16 capper, sensor 487: misalignment       499,676        0  in top 9
+4  line 6 pasteurizer, sensor 16: jam             459,172   56,097  in top 9
+5  line 15 depalletizer, sensor 293: overheating  411,079    3,464  in top 9
+6  line 4 mixer, sensor 230: no signal            354,362        0  certain
+7  line 11 palletizer, sensor 474: low pressure   274,856        0  certain
+8  line 19 inspector, sensor 217: vibration       225,016        0  certain
+9  line 7 capper, sensor 460: timeout             189,974    1,608  in doubt
+
+No untracked fault has more than 177,821.
+END
+
 "$folder/demo" --shift 1000000 --counters 30 --minimum 100000 > "$folder/report"
 diff - "$folder/report" <<'END'
 shifts 18 to 20: 3,000,000 alarms, 30 counters each
