@@ -73,7 +73,7 @@ fault 4: 2 to 4 times, in doubt
 
 | Call on a log | What it does |
 |-|-|
-| `ShiftLog.new(capacity, shifts_kept, seed = 0)` | Makes a log with shift 1 open. It keeps from 1 to `max_shifts_kept` (1,000) shifts, counting the open one, and takes the memory for that many summaries at once. |
+| `ShiftLog.new(capacity, shifts_kept, seed = 0)` | Makes a log with shift 1 open. It keeps from 1 to `max_shifts_kept` (1,000) shifts, counting the open one, and takes the memory for that many summaries at once. A report needs [more](#a-reports-memory). |
 | `record(fault)`, `record_all(faults)` | Count alarms in the open shift. |
 | `end_shift()` | Ends the open shift, even an empty one, and opens the next. It takes time in proportion to the counters plus the shifts kept: about 20 microseconds with 4,096 counters. |
 | `oldest_shift()`, `open_shift` | The numbers of the first and last shifts that are kept. |
@@ -89,6 +89,24 @@ fault 4: 2 to 4 times, in doubt
 
 A report visits every counter of its span, and `leaders` sorts every range, whatever the limit. For
 90 shifts with 4,096 counters that share no fault, the two take about 50 ms, and for 1,000 about 1 s.
+
+### A report's memory
+
+A log's memory is fixed, but a report and its leaders need memory of their own, which can be nearly as
+much again. It grows with the number of different faults that the span's shifts track, which is at most
+its shifts times the counters. The peak is up to about 115 bytes for each of those faults. A small
+limit or a high minimum saves little or none of it, since `leaders` copies and sorts every range.
+
+These are a whole program's measured peaks, with 4,096 counters that are all taken, no fault in two
+shifts, and a report on all the shifts. bench/shift_costs.stet makes those runs.
+
+| Shifts kept | The log alone | With a report and one leader | With a report and every leader |
+|-:|-:|-:|-:|
+| 90 | 39 MiB | 72 MiB | 72 MiB |
+| 1,000 | 416 MiB | 769 MiB | 773 MiB |
+
+Those are the highest that were seen. If the ranges happen to be in order already, the sort needs less,
+and the peaks with one leader are 63 and 675 MiB.
 
 ## A minimum
 
@@ -229,8 +247,8 @@ bench/load.stet times ten rounds of the plant's alarms, with reports along the w
 or lists leaders in there. That those times add up to the printed one is only tested.
 
 The compiler also checks that `record`, `record_all` and `end_shift` never allocate or free memory, so
-a log's memory is fixed. It does that for this package's own builds, and not again for a program that
-imports it, or for JavaScript.
+a log's memory is fixed, though [a report needs more](#a-reports-memory). It does that for this
+package's own builds, and not again for a program that imports it, or for JavaScript.
 
 The package's claims are in plantfaults.stet, shifts.stet, report.stet and proved.stet. They take the
 true counts from a list of every alarm, which only exists in the proofs. With or without the shortcut,
