@@ -75,7 +75,7 @@ fault 4: 2 to 4 times, in doubt
 |-|-|
 | `ShiftLog.new(capacity, shifts_kept, seed = 0)` | Makes a log with shift 1 open. It keeps from 1 to `max_shifts_kept` (1,000) shifts, counting the open one, and takes the memory for that many summaries at once. A report needs [more](#a-reports-memory). |
 | `record(fault)`, `record_all(faults)` | Count alarms in the open shift. |
-| `end_shift()` | Ends the open shift, even an empty one, and opens the next. It takes time in proportion to the counters plus the shifts kept: about 20 microseconds with 4,096 counters. |
+| `end_shift()` | Ends the open shift, even an empty one, and opens the next. It takes time in proportion to the counters plus the shifts kept, and longer once the log outgrows the processor's cache. With 4,096 counters, all taken, that's about 17 microseconds with 3 shifts kept, 80 with 90, and 90 with 1,000. |
 | `oldest_shift()`, `open_shift` | The numbers of the first and last shifts that are kept. |
 | `alarms`, `capacity`, `shifts_kept` | How many alarms the log has ever recorded, and the numbers that it was made with. |
 | `report(first, last)` | Returns a `SpanReport` on those shifts and all between, or none if the span is backwards or not wholly kept. The report stays as it is when the log changes. |
@@ -201,6 +201,7 @@ A summary that outgrows the processor's cache is slower: with a million counters
 to 70 ns.
 
 bench/load.stet times ten rounds of the plant's alarms, with reports along the way, in about 2.3 s.
+bench/shift_costs.stet times the ending of a shift.
 
 ## What's proved and what's tested
 
