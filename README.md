@@ -92,9 +92,9 @@ A report visits every counter of its span, and `leaders` sorts every range, what
 
 ### A report's memory
 
-A log's memory is fixed, but a report and its leaders need memory of their own, which can be nearly as
+A log's memory is fixed, but a report and its leaders need memory of their own, which can be about as
 much again. It grows with the number of different faults that the span's shifts track, which is at most
-its shifts times the counters. The peak is up to about 115 bytes for each of those faults. A small
+its shifts times the counters. The peak is about 90 to 120 bytes for each of those faults. A small
 limit or a high minimum saves little or none of it, since `leaders` copies and sorts every range.
 
 These are a whole program's measured peaks, with 4,096 counters that are all taken, no fault in two
