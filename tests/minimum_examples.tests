@@ -1,8 +1,9 @@
 // Worked examples of a minimum for leaders. The project's owner gave the answers, apart from those
 // about a hidden rival.
-import plantfaults { Estimate, Fault, FaultRange, ShiftLog, SpanReport, Summary }
+import plantfaults { Estimate, Fault, FaultRange, SpanReport, Summary }
 import sim
 import tasks
+import ./helpers { listed_in_span, listed_in_summary, log_of, report_on }
 
 fn example_summary() -> Summary {
   var summary = Summary.new(3)
@@ -13,33 +14,27 @@ fn example_summary() -> Summary {
   summary
 }
 
-// Returns each leader's fault, its "at least" and "at most", and whether it's certain.
-fn listed(summary: Summary, limit: Int, minimum: Int) -> List<(Fault, Int, Int, Bool)> {
-  summary.leaders(limit, minimum).map(leader => {
-    (leader.estimate.fault, leader.estimate.at_least(), leader.estimate.count, leader.is_certain)
-  })
-}
-
 test "a minimum that every fault reaches hides nothing" {
   (summary, minimum) = (example_summary(), each(0, 2))
-  expect listed(summary, 10, minimum) == [(1, 10, 10, true), (5, 2, 6, false), (4, 4, 5, false)]
+  expect listed_in_summary(summary, 10, minimum)
+    == [(1, 10, 10, true), (5, 2, 6, false), (4, 4, 5, false)]
   expect summary.leaders(10) == summary.leaders(10, minimum)
 }
 
 test "a hidden fault doesn't use up the limit, and is still counted" {
   summary = example_summary()
-  expect listed(summary, 2, 3) == [(1, 10, 10, true), (4, 4, 5, false)]
+  expect listed_in_summary(summary, 2, 3) == [(1, 10, 10, true), (4, 4, 5, false)]
   expect summary.estimate(5) == Estimate { fault: 5, count: 6, error: 4 }
   expect summary.alarms == 21 and summary.untracked_at_most() == 5
 }
 
 test "a fault that exactly reaches the minimum stays" {
-  expect listed(example_summary(), 10, 10) == [(1, 10, 10, true)]
+  expect listed_in_summary(example_summary(), 10, 10) == [(1, 10, 10, true)]
 }
 
 test "the list is empty if no fault remains, or none is asked for" {
   (limit, minimum) = each((10, 11), (10, Int.max_value()), (0, 3))
-  expect listed(example_summary(), limit, minimum).is_empty()
+  expect listed_in_summary(example_summary(), limit, minimum).is_empty()
 }
 
 test "a summary refuses a negative minimum, as it does a negative limit" {
@@ -57,28 +52,14 @@ const hidden_rival: List<Fault> = [3, 3, 3, 2, 2, 2, 2, 2, 1, 3, 3, 3]
 test "hiding a commoner fault doesn't make a summary's leader certain" {
   var summary = Summary.new(2)
   summary.record_all(hidden_rival)
-  expect listed(summary, 2, 0) == [(3, 3, 7, false), (2, 5, 5, true)]
-  expect listed(summary, each(1, 2), 4) == [(2, 5, 5, false)]
+  expect listed_in_summary(summary, 2, 0) == [(3, 3, 7, false), (2, 5, 5, true)]
+  expect listed_in_summary(summary, each(1, 2), 4) == [(2, 5, 5, false)]
 }
 
 const example_shifts: List<List<Fault>> = [[1, 1, 1, 1, 2, 3], [1, 1, 1, 4, 4], [5]]
 
 // Reports on all of the shifts, from a log with 2 counters that keeps 3.
-fn span_of(shifts: [List<Fault>]) -> SpanReport {
-  var log = ShiftLog.new(2, 3)
-  for at, faults in shifts {
-    if at > 0 { log.end_shift() }
-    log.record_all(faults)
-  }
-
-  log.report(1, shifts.size) else panic("those shifts are kept")
-}
-
-fn listed_in_span(report: SpanReport, limit: Int, minimum: Int) -> List<(Fault, Int, Int, Bool)> {
-  report.leaders(limit, minimum).map(leader => {
-    (leader.range.fault, leader.range.at_least, leader.range.at_most, leader.is_certain)
-  })
-}
+fn span_of(shifts: [List<Fault>]) -> SpanReport { report_on(log_of(2, 3, shifts), 1, shifts.size) }
 
 test "a span's later faults move up, and a hidden one keeps its range" {
   report = span_of(example_shifts)

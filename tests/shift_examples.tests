@@ -1,32 +1,14 @@
 // Worked examples of a shift log, with the answers that the project's owner gave.
-import plantfaults { Fault, FaultRange, ShiftLog, SpanReport }
+import plantfaults { Fault, FaultRange, ShiftLog }
+import ./helpers { listed_in_span, log_of, report_on }
 
 const example: List<List<Fault>> = [[1, 1, 1, 1, 2, 3], [3, 3, 3, 4, 4], [5], []]
 
 // Returns a log with 2 counters that keeps 3 shifts, after the example's shifts up to the open one.
-fn example_log(open_shift: Int) -> ShiftLog {
-  var log = ShiftLog.new(2, 3)
-  for at, faults in example[..open_shift] {
-    if at > 0 { log.end_shift() }
-    log.record_all(faults)
-  }
-
-  log
-}
-
-fn span(log: ShiftLog, first: Int, last: Int) -> SpanReport {
-  log.report(first, last) else panic("the span is kept")
-}
-
-// Returns each leader's fault, its "at least" and "at most", and whether it's certain.
-fn listed(report: SpanReport, limit: Int) -> List<(Fault, Int, Int, Bool)> {
-  report.leaders(limit).map(leader => {
-    (leader.range.fault, leader.range.at_least, leader.range.at_most, leader.is_certain)
-  })
-}
+fn example_log(open_shift: Int) -> ShiftLog { log_of(2, 3, example[..open_shift]) }
 
 test "one shift's ranges are its summary's, while it's open and afterward" {
-  report = span(example_log(each(1, 2)), 1, 1)
+  report = report_on(example_log(each(1, 2)), 1, 1)
   expect report.alarms == 6 and report.untracked_at_most == 2
   expect report.range(1) == FaultRange { fault: 1, at_least: 4, at_most: 4 }
   expect report.range(3) == FaultRange { fault: 3, at_least: 1, at_most: 2 }
@@ -34,19 +16,19 @@ test "one shift's ranges are its summary's, while it's open and afterward" {
 }
 
 test "a shift that doesn't track a fault adds its limit for untracked faults" {
-  report = span(example_log(2), 1, 2)
+  report = report_on(example_log(2), 1, 2)
   expect report.alarms == 11 and report.untracked_at_most == 4
-  expect listed(report, 10) == [(1, 4, 6, true), (3, 4, 5, true), (4, 2, 4, false)]
-  expect listed(report, 1) == [(1, 4, 6, false)]
-  expect listed(report, 0).is_empty()
+  expect listed_in_span(report, 10) == [(1, 4, 6, true), (3, 4, 5, true), (4, 2, 4, false)]
+  expect listed_in_span(report, 1) == [(1, 4, 6, false)]
+  expect listed_in_span(report, 0).is_empty()
 }
 
 test "a shift with a free counter adds nothing to the limit" {
-  report = span(example_log(3), 1, 3)
+  report = report_on(example_log(3), 1, 3)
   expect report.alarms == 12 and report.untracked_at_most == 4
-  expect listed(report, 10)
+  expect listed_in_span(report, 10)
     == [(1, 4, 6, true), (3, 4, 5, true), (5, 1, 5, false), (4, 2, 4, false)]
-  expect listed(report, 2) == [(1, 4, 6, false), (3, 4, 5, false)]
+  expect listed_in_span(report, 2) == [(1, 4, 6, false), (3, 4, 5, false)]
 }
 
 test "a span that's backwards, or not wholly kept, gives no report" {
@@ -57,14 +39,16 @@ test "a span that's backwards, or not wholly kept, gives no report" {
 }
 
 test "a new shift is empty" {
-  report = span(example_log(4), 4, 4)
-  expect report.alarms == 0 and report.untracked_at_most == 0 and listed(report, 10).is_empty()
+  report = report_on(example_log(4), 4, 4)
+  expect report.alarms == 0
+    and report.untracked_at_most == 0
+    and listed_in_span(report, 10).is_empty()
 }
 
 test "a dropped shift's faults are gone" {
-  report = span(example_log(4), 2, 4)
+  report = report_on(example_log(4), 2, 4)
   expect report.alarms == 6 and report.untracked_at_most == 2 and report.range(1) is none
-  expect listed(report, 10) == [(3, 3, 3, true), (5, 1, 3, false), (4, 2, 2, true)]
+  expect listed_in_span(report, 10) == [(3, 3, 3, true), (5, 1, 3, false), (4, 2, 2, true)]
 }
 
 test "equal ranges come lowest code first, and a tie is certain" {
@@ -73,10 +57,10 @@ test "equal ranges come lowest code first, and a tie is certain" {
   log.end_shift()
   log.record(7)
 
-  report = span(log, 1, 2)
-  expect listed(report, 10)
+  report = report_on(log, 1, 2)
+  expect listed_in_span(report, 10)
     == [(0, 1, 1, true), (7, 1, 1, true), (9, 1, 1, true), (u64.max_value(), 1, 1, true)]
-  expect listed(report, 2) == [(0, 1, 1, true), (7, 1, 1, true)]
+  expect listed_in_span(report, 2) == [(0, 1, 1, true), (7, 1, 1, true)]
 }
 
 test "a log that keeps one shift drops it when it ends" {
@@ -86,7 +70,7 @@ test "a log that keeps one shift drops it when it ends" {
   log.record(6)
   expect log.report(1, 1) is none
 
-  report = span(log, 2, 2)
+  report = report_on(log, 2, 2)
   expect report.alarms == 1 and report.untracked_at_most == 1
   expect report.range(6) == FaultRange { fault: 6, at_least: 1, at_most: 1 }
   expect report.range(8) is none

@@ -1,6 +1,7 @@
 // Checks a shift log's rules in NOTES.md from outside the package, for every span after every step.
 import plantfaults { Capacity, Fault, FaultRange, ShiftLog, ShiftsKept, SpanReport }
 import random
+import ./helpers { log_of, report_on }
 import ./plain { PlainSummary }
 
 // A report in the ticket's words, which asks every shift about every fault.
@@ -154,14 +155,8 @@ test "a span's leaders are right for every minimum" (
   capacity: FewCounters,
   shifts: [List<FewFaults>; 3],
 ) {
-  var log = ShiftLog.new(capacity, 3)
   span = shifts.map(shift => shift.map(fault => Fault(fault)))
-  for at, faults in span {
-    if at > 0 { log.end_shift() }
-    log.record_all(faults)
-  }
-
-  report = log.report(1, 3) else panic("those shifts are kept")
+  report = report_on(log_of(capacity, 3, span), 1, 3)
   plain = PlainReport.of(capacity, span)
   for minimum in 0..=plain.stream.size + 1 {
     check_leaders(report, plain, Set.of(plain.stream), minimum)
@@ -177,7 +172,7 @@ test "a span with an end that's far out of range gives no report" {
 test "a report stays as it is when its log changes" {
   var log = ShiftLog.new(2, 1)
   log.record(7)
-  report = log.report(1, 1) else panic("shift 1 is open")
+  report = report_on(log, 1, 1)
   log.record(7)
   log.end_shift()
   expect report.alarms == 1 and report.range(7) == FaultRange { fault: 7, at_least: 1, at_most: 1 }
