@@ -1,3 +1,5 @@
+import ./tests/helpers { FewCounters, FewFaults, FewShifts, few_faults }
+
 fn summary_of(capacity: Capacity, faults: [Fault]) -> Summary {
   var summary = Summary.new(capacity)
   for fault in faults { summary.record(fault) }
@@ -62,10 +64,6 @@ test "a leader that owes its place to its error isn't certain" {
   summary.record(3)
   expect summary.verdicts(1) == [(3, true)]
 }
-
-// With so few, generated alarms often repeat a fault and often find every counter taken.
-type FewCounters = Int where 1 <= it <= 6
-type FewFaults = u64 where it < 10
 
 test "the groups stay in order" (capacity: FewCounters, faults: List<FewFaults>) {
   var summary = Summary.new(capacity)
@@ -179,12 +177,12 @@ fn expect_same_state(one: Summary, other: Summary) {
   expect left.table == right.table and left.shortcut == right.shortcut
 }
 
-// Chance seldom gives two faults one home, so this picks ten that share three homes. Those are the
-// last three, so that probes run into each other and on past the homes.
+// Chance seldom gives two faults one home, so this picks a few that share three homes. Those are
+// the last three, so that probes run into each other and on past the homes.
 fn Summary.colliding_faults(self) -> List<Fault> {
   last_home = 1 << (64 - @ranking.table.shift)
   var faults = List<Fault>(), fault = Fault(0)
-  while faults.size < 10 {
+  while faults.size < few_faults {
     if @ranking.table.home_of(fault) == last_home - faults.size % 3 { faults.push(fault) }
     fault += 1
   }
@@ -305,8 +303,6 @@ fn Summary.check_table(self) {
   in_narrow = @ranking.table.narrow.count(rank => rank != no_rank)
   expect in_narrow + @ranking.table.wide.count(rank => rank != no_rank) == @tracked()
 }
-
-type FewShifts = Int where 1 <= it <= 4
 
 test "each shift that a log keeps is just like a new summary of its alarms" (
   capacity: FewCounters,

@@ -1,6 +1,13 @@
 // What several of the package's test files share.
 import plantfaults { Capacity, Fault, ShiftLog, ShiftsKept, SpanReport, Summary }
 
+// With so few, generated alarms often repeat a fault and often find every counter taken, and a log
+// often drops a shift.
+pub const few_faults = 12
+pub type FewFaults = u64 where it < few_faults
+pub type FewCounters = Int where 1 <= it <= 8
+pub type FewShifts = Int where 1 <= it <= 4
+
 // Returns a log that has been given each shift's alarms as a batch. The last shift is still open.
 pub fn log_of(capacity: Capacity, kept: ShiftsKept, shifts: [List<Fault>]) -> ShiftLog {
   var log = ShiftLog.new(capacity, kept)

@@ -1,6 +1,7 @@
 // Checks the rules in NOTES.md from outside the package, after every alarm.
 import plantfaults { Capacity, Estimate, Fault, Summary }
 import random
+import ./helpers { FewCounters, FewFaults }
 
 // Space-Saving as SPEC.md words it, in a list that's searched from the start.
 type PlainSummary { capacity: Int, counters: List<Estimate> = [] }
@@ -97,9 +98,6 @@ fn Trial.check_leaders(self, limit: Int, minimum: Int) {
     if leader.is_certain { expect @truth[fault] >= real_rival }
   }
 }
-
-type FewCounters = Int where 1 <= it <= 6
-type FewFaults = u64 where it < 10
 
 test "the rules hold when a few faults keep coming back" (
   capacity: FewCounters,

@@ -2,6 +2,7 @@
 import plantfaults { Capacity, Fault, Summary }
 import random
 import ../demo/plant { Plant }
+import ./helpers { FewCounters, FewFaults }
 import ./plain { PlainSummary }
 
 // Compares the two after each batch, with the alarms given one at a time and as a batch.
@@ -27,9 +28,6 @@ fn expect_same(summary: Summary, plain: PlainSummary, latest: [Fault]) {
     expect summary.estimate(fault) == plain.ranking.first_where(each => each.fault == fault)
   }
 }
-
-type FewCounters = Int where 1 <= it <= 8
-type FewFaults = u64 where it < 12
 
 test "a few faults that keep coming back" (capacity: FewCounters, faults: List<FewFaults>) {
   compare(capacity, 0, faults, 1)

@@ -1,7 +1,7 @@
 // Checks a shift log's rules in NOTES.md from outside the package, for every span after every step.
 import plantfaults { Capacity, Fault, FaultRange, ShiftLog, ShiftsKept, SpanReport }
 import random
-import ./helpers { log_of, report_on }
+import ./helpers { FewCounters, FewFaults, FewShifts, few_faults, log_of, report_on }
 import ./plain { PlainSummary }
 
 // A report in the ticket's words, which asks every shift about every fault.
@@ -99,9 +99,6 @@ fn check_spans(log: ShiftLog, capacity: Capacity, kept: ShiftsKept, history: [Li
   }
 }
 
-type FewCounters = Int where 1 <= it <= 5
-type FewShifts = Int where 1 <= it <= 4
-type FewFaults = u64 where it < 8
 type Step = alarm(Fault) | batch(List<FewFaults>) | end_shift
 
 fn check_steps(capacity: Capacity, kept: ShiftsKept, seed: u64, steps: [Step]) {
@@ -143,8 +140,12 @@ test "the rules hold over busy shifts whose common faults change" (
 ) {
   var rng = random.new(seed), steps = List<Step>()
   for shift in 0..8 {
-    size = rng.below(30)
-    steps.push(:batch(List.filled_by(size, _ => u64((shift + rng.below(rng.below(8) + 1)) % 8))))
+    faults = List.filled_by(rng.below(30), _ => {
+      rarity = rng.below(rng.below(few_faults) + 1)
+      FewFaults((shift + rarity) % few_faults)
+    })
+
+    steps.push(:batch(faults))
     steps.push(:end_shift)
   }
 
