@@ -3,7 +3,7 @@
 import plantfaults { Capacity, Fault, Summary }
 import random
 import ../demo/plant { Plant, kinds_of_fault }
-import ../tests/plain { PlainSummary }
+import ../tests/plain { OrderedSummary }
 
 const alarms = 20_000_000
 const counters = 4096
@@ -80,7 +80,7 @@ fn check_leaders(summary: Summary, truth: [Int], minimum: Int) {
 
 // Gives a summary half of the alarms as a batch, and the rest one at a time.
 fn check_against_plain(capacity: Capacity, faults: [Fault]) {
-  var summary = Summary.new(capacity), plain = PlainSummary.new(capacity)
+  var summary = Summary.new(capacity), plain = OrderedSummary.new(capacity)
   summary.record_all(faults[..faults.size / 2])
   for fault in faults[faults.size / 2..] { summary.record(fault) }
   for fault in faults { plain.record(fault) }

@@ -1,19 +1,20 @@
 // A plain version of the summary, which the tests compare it with. It fixes the order of equal
-// counts too, and so which smallest counter is taken over.
+// counts too, and so which smallest counter is taken over. UnorderedSummary, in rules.tests, leaves
+// those open, as SPEC.md does.
 import plantfaults { Capacity, Estimate, Fault }
 
-pub type PlainSummary {
+pub type OrderedSummary {
   capacity: Capacity,
   pub readonly ranking: List<Estimate>,  // the tracked faults, from the highest count to the lowest
   ranks: Map<Fault, Int>,
 }
 
-pub fn PlainSummary.new(capacity: Capacity) -> PlainSummary {
-  PlainSummary { capacity, ranking: [], ranks: Map() }
+pub fn OrderedSummary.new(capacity: Capacity) -> OrderedSummary {
+  OrderedSummary { capacity, ranking: [], ranks: Map() }
 }
 
 // The fault swaps places with the first one that has the same count, and then goes up by one.
-pub fn PlainSummary.record(edit self, fault: Fault) {
+pub fn OrderedSummary.record(edit self, fault: Fault) {
   rank = @ranks.get(fault) else @admit(fault)
   front = @first_with_count(@ranking[rank].count)
   @ranking.swap(rank, front)
@@ -23,7 +24,7 @@ pub fn PlainSummary.record(edit self, fault: Fault) {
 }
 
 // Gives the fault a vacant counter, or else the first of the smallest, and returns its rank.
-fn PlainSummary.admit(edit self, fault: Fault) -> Int {
+fn OrderedSummary.admit(edit self, fault: Fault) -> Int {
   if @ranking.size < @capacity {
     @ranking.push(Estimate { fault, count: 0, error: 0 })
     return @ranking.size - 1
@@ -36,6 +37,6 @@ fn PlainSummary.admit(edit self, fault: Fault) -> Int {
   rank
 }
 
-fn PlainSummary.first_with_count(self, count: Int) -> Int {
+fn OrderedSummary.first_with_count(self, count: Int) -> Int {
   @ranking.partition_point(estimate => estimate.count > count)
 }

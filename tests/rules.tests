@@ -3,11 +3,12 @@ import plantfaults { Capacity, Estimate, Fault, Summary }
 import random
 import ./helpers { FewCounters, FewFaults }
 
-// Space-Saving as SPEC.md words it, in a list that's searched from the start.
-type PlainSummary { capacity: Int, counters: List<Estimate> = [] }
+// Space-Saving as SPEC.md words it, in a list that's searched from the start. Unlike plain.stet's
+// OrderedSummary, it keeps its counters in no order, so it allows any way of breaking a tie.
+type UnorderedSummary { capacity: Int, counters: List<Estimate> = [] }
 
 // Any smallest counter may be taken over, so `is_dropped` says which one the real summary chose.
-fn PlainSummary.record(edit self, fault: Fault, is_dropped: fn(Fault) -> Bool) {
+fn UnorderedSummary.record(edit self, fault: Fault, is_dropped: fn(Fault) -> Bool) {
   if @counters.find_where(counter => counter.fault == fault) is some(at) {
     @counters[at].count += 1
   } else if @counters.size < @capacity {
@@ -21,12 +22,12 @@ fn PlainSummary.record(edit self, fault: Fault, is_dropped: fn(Fault) -> Bool) {
 }
 
 // A summary, beside the plain version and the true count of each fault.
-type Trial { summary: Summary, plain: PlainSummary, truth: Map<Fault, Int>, alarms: Int }
+type Trial { summary: Summary, plain: UnorderedSummary, truth: Map<Fault, Int>, alarms: Int }
 
 fn Trial.new(capacity: Capacity) -> Trial {
   Trial {
     summary: Summary.new(capacity),
-    plain: PlainSummary { capacity },
+    plain: UnorderedSummary { capacity },
     truth: Map(),
     alarms: 0,
   }

@@ -3,11 +3,11 @@ import plantfaults { Capacity, Fault, Summary }
 import random
 import ../demo/plant { Plant }
 import ./helpers { FewCounters, FewFaults }
-import ./plain { PlainSummary }
+import ./plain { OrderedSummary }
 
 // Compares the two after each batch, with the alarms given one at a time and as a batch.
 fn compare(capacity: Capacity, seed: u64, faults: [Fault], batch_size: Int) {
-  var plain = PlainSummary.new(capacity)
+  var plain = OrderedSummary.new(capacity)
   var single = Summary.new(capacity, seed), batched = Summary.new(capacity, seed)
   for batch in faults.chunks(batch_size) {
     batched.record_all(batch)
@@ -21,7 +21,7 @@ fn compare(capacity: Capacity, seed: u64, faults: [Fault], batch_size: Int) {
   }
 }
 
-fn expect_same(summary: Summary, plain: PlainSummary, latest: [Fault]) {
+fn expect_same(summary: Summary, plain: OrderedSummary, latest: [Fault]) {
   expect summary.leaders(summary.capacity).map(leader => leader.estimate) == plain.ranking
   for estimate in plain.ranking { expect summary.estimate(estimate.fault) == estimate }
   for fault in latest.first_items(10) {

@@ -2,14 +2,14 @@
 import plantfaults { Capacity, Fault, FaultRange, ShiftLog, ShiftsKept, SpanReport }
 import random
 import ./helpers { FewCounters, FewFaults, FewShifts, few_faults, log_of, report_on }
-import ./plain { PlainSummary }
+import ./plain { OrderedSummary }
 
 // A report in the ticket's words, which asks every shift about every fault.
-type PlainReport { capacity: Capacity, stream: List<Fault>, shifts: List<PlainSummary> }
+type PlainReport { capacity: Capacity, stream: List<Fault>, shifts: List<OrderedSummary> }
 
 fn PlainReport.of(capacity: Capacity, span: [List<Fault>]) -> PlainReport {
   shifts = span.map(faults => {
-    var summary = PlainSummary.new(capacity)
+    var summary = OrderedSummary.new(capacity)
     for fault in faults { summary.record(fault) }
     summary
   })
@@ -17,7 +17,7 @@ fn PlainReport.of(capacity: Capacity, span: [List<Fault>]) -> PlainReport {
   PlainReport { capacity, stream: span.flat_map(faults => faults), shifts }
 }
 
-fn PlainReport.limit_of(self, shift: PlainSummary) -> Int {
+fn PlainReport.limit_of(self, shift: OrderedSummary) -> Int {
   if shift.ranking.size < @capacity { 0 } else { shift.ranking[@capacity - 1].count }
 }
 
