@@ -1,3 +1,6 @@
+import runtime
+import sim
+import tasks
 import ./tests/helpers { FewCounters, FewFaults, FewShifts, few_faults }
 
 fn summary_of(capacity: Capacity, faults: [Fault]) -> Summary {
@@ -37,6 +40,13 @@ test "an untracked fault takes over the smallest counter, and inherits its count
 
 test "a single counter follows the latest fault" {
   expect summary_of(1, [1, 1, 2, 1]).estimate(1) == Estimate { fault: 1, count: 4, error: 3 }
+}
+
+test "a made-up estimate whose `at_least()` would overflow panics, and says why" {
+  made_up = Estimate { fault: 1, count: Int.min_value(), error: 1 }
+  sim.allow_panics(1)
+  expect tasks.isolated(() => made_up.at_least()) fails tasks.StopReport { .. }
+  expect runtime.last_stop()?.message == "no summary gives such an estimate"
 }
 
 fn Summary.verdicts(self, limit: Int) -> List<(Fault, Bool)> {

@@ -1,17 +1,22 @@
 // Worked examples of a minimum for leaders. The project's owner gave the answers, apart from those
 // about a hidden rival.
-import plantfaults { Estimate, Fault, FaultRange, SpanReport, Summary }
+import plantfaults { Capacity, Estimate, Fault, FaultRange, SpanReport, Summary }
 import sim
 import tasks
 import ./helpers { listed_in_span, listed_in_summary, log_of, report_on }
 
-fn example_summary() -> Summary {
-  var summary = Summary.new(3)
-  for (fault, times) in [(1, 10), (2, 1), (3, 4), (4, 4), (5, 2)] {
-    for _ in 0..times { summary.record(Fault(fault)) }
+// Returns a summary that has been given each fault so many times in a row.
+fn summary_of_runs(capacity: Capacity, runs: [(Fault, Int)]) -> Summary {
+  var summary = Summary.new(capacity)
+  for (fault, times) in runs {
+    for _ in 0..times { summary.record(fault) }
   }
 
   summary
+}
+
+fn example_summary() -> Summary {
+  summary_of_runs(3, [(1, 10), (2, 1), (3, 4), (4, 4), (5, 2)])
 }
 
 test "a minimum that every fault reaches hides nothing" {
@@ -54,6 +59,15 @@ test "hiding a commoner fault doesn't make a summary's leader certain" {
   summary.record_all(hidden_rival)
   expect listed_in_summary(summary, 2, 0) == [(3, 3, 7, false), (2, 5, 5, true)]
   expect listed_in_summary(summary, each(1, 2), 4) == [(2, 5, 5, false)]
+}
+
+test "the strongest fault that's left off decides what's certain, whether it's hidden or not" {
+  summary = summary_of_runs(4, [(1, 9), (2, 8), (3, 6), (4, 5), (5, 6), (6, 4)])
+  expect summary.alarms == 38 and summary.untracked_at_most() == 8
+  expect listed_in_summary(summary, 4)
+    == [(5, 6, 11, false), (6, 4, 10, false), (1, 9, 9, true), (2, 8, 8, true)]
+  expect listed_in_summary(summary, 2, 5) == [(5, 6, 11, false), (1, 9, 9, false)]
+  expect listed_in_summary(summary, 3, 7) == [(1, 9, 9, false), (2, 8, 8, false)]
 }
 
 const example_shifts: List<List<Fault>> = [[1, 1, 1, 1, 2, 3], [1, 1, 1, 4, 4], [5]]

@@ -75,3 +75,35 @@ test "a log that keeps one shift drops it when it ends" {
   expect report.range(6) == FaultRange { fault: 6, at_least: 1, at_most: 1 }
   expect report.range(8) is none
 }
+
+test "with one counter, only each shift's last fault has a range" {
+  report = report_on(log_of(1, 3, [[7, 7, 8], [], [8, 9, 9, 9]]), 1, 3)
+  expect report.alarms == 7 and report.untracked_at_most == 7 and report.range(7) is none
+  expect listed_in_span(report, 10) == [(9, 3, 7, false), (8, 1, 7, false)]
+  expect listed_in_span(report, 10, 2) == [(9, 3, 7, false)]
+}
+
+test "the longest log drops its oldest shifts too" {
+  log = log_of(2, 1000, List.filled_by(1002, at => [0, 0, Fault(at + 1)].list()))
+  expect log.alarms == 3006 and log.oldest_shift() == 3 and log.report(2, 1002) is none
+
+  report = report_on(log, 3, 1002)
+  expect report.alarms == 3000 and report.untracked_at_most == 1000 and report.range(2) is none
+  expect listed_in_span(report, 2) == [(0, 2000, 2000, true), (3, 1, 1000, false)]
+}
+
+test "a log and its copy go their own ways" {
+  var log = log_of(2, 2, [[5, 5]]), other = copy log
+  other.end_shift()
+  other.end_shift()
+  other.record(6)
+  log.record(5)
+
+  expect log.open_shift == 1 and log.alarms == 3
+  expect report_on(log, 1, 1).range(5) == FaultRange { fault: 5, at_least: 3, at_most: 3 }
+  expect report_on(log, 1, 1).range(6) is none
+
+  expect other.oldest_shift() == 2 and other.open_shift == 3 and other.alarms == 3
+  expect report_on(other, 2, 3).range(6) == FaultRange { fault: 6, at_least: 1, at_most: 1 }
+  expect report_on(other, 2, 3).range(5) is none
+}
