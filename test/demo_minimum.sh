@@ -1,13 +1,8 @@
 #!/bin/sh
 # Checks the built demo's reports on twenty million alarms with a minimum, with and without shifts.
-set -eu
+. test/demo_setup.sh
 
-folder=$(mktemp -d)
-trap 'rm -r "$folder"' EXIT
-
-stet build demo/main.stet -o "$folder/demo"
-"$folder/demo" --counters 100 --minimum 200000 > "$folder/report"
-diff - "$folder/report" <<'END'
+expect_report --counters 100 --minimum 200000 <<'END'
 20,000,000 alarms, 100 counters
 
    fault                                            count    error  place
@@ -24,8 +19,7 @@ No untracked fault has more than 177,821.
 END
 
 # A hidden fault has 44,664 to 207,954, so it puts the ninth in doubt.
-"$folder/demo" --counters 100 --minimum 100000 > "$folder/report"
-diff - "$folder/report" <<'END'
+expect_report --counters 100 --minimum 100000 <<'END'
 20,000,000 alarms, 100 counters
 
    fault                                            count    error  place
@@ -42,8 +36,7 @@ diff - "$folder/report" <<'END'
 No untracked fault has more than 177,821.
 END
 
-"$folder/demo" --shift 1000000 --counters 30 --minimum 100000 > "$folder/report"
-diff - "$folder/report" <<'END'
+expect_report --shift 1000000 --counters 30 --minimum 100000 <<'END'
 shifts 18 to 20: 3,000,000 alarms, 30 counters each
 
    fault                                         at least  at most  place

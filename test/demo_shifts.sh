@@ -1,13 +1,8 @@
 #!/bin/sh
 # Checks the built demo's report on the last three of eighteen shifts, of a million alarms each.
-set -eu
+. test/demo_setup.sh
 
-folder=$(mktemp -d)
-trap 'rm -r "$folder"' EXIT
-
-stet build demo/main.stet -o "$folder/demo"
-"$folder/demo" --alarms 18000000 --shift 1000000 --top 3 > "$folder/report"
-diff - "$folder/report" <<'END'
+expect_report --alarms 18000000 --shift 1000000 --top 3 <<'END'
 shifts 16 to 18: 3,000,000 alarms, 4,096 counters each
 
    fault                                         at least  at most  place

@@ -1,23 +1,19 @@
 #!/bin/sh
 # Checks the built demo's time when shifts are so short that ending them is nearly all of the run.
-set -eu
+. test/demo_setup.sh
 
-folder=$(mktemp -d)
-trap 'rm -r "$folder"' EXIT
-
-# Runs the demo, and fails unless the time that it prints is from half of the whole run's to all.
-run_demo() {
+# Does what expect_report does, and also fails unless the time that the demo prints is from half of
+# the whole run's to all.
+expect_timed_report() {
   start=$(date +%s%N)
-  "$folder/demo" "$@" > "$folder/report" 2> "$folder/log"
+  expect_report "$@"
   whole=$((($(date +%s%N) - start) / 1000000))
   printed=$(sed -n 's/^Counting took \([0-9][0-9]*\) ms\.$/\1/p' "$folder/log")
   echo "$*: printed $printed ms, of $whole"
   [ $((2 * printed)) -ge "$whole" ] && [ "$printed" -le "$whole" ]
 }
 
-stet build demo/main.stet -o "$folder/demo"
-run_demo --alarms 200000 --shift 1000 --counters 1000000 --top 1
-diff - "$folder/report" <<'END'
+expect_timed_report --alarms 200000 --shift 1000 --counters 1000000 --top 1 <<'END'
 shifts 198 to 200: 3,000 alarms, 1,000,000 counters each
 
    fault                                        at least  at most  place
@@ -26,8 +22,7 @@ shifts 198 to 200: 3,000 alarms, 1,000,000 counters each
 No untracked fault has more than 0.
 END
 
-run_demo --alarms 200000 --shift 1 --top 0
-diff - "$folder/report" <<'END'
+expect_timed_report --alarms 200000 --shift 1 --top 0 <<'END'
 shifts 199998 to 200000: 3 alarms, 4,096 counters each
 
   fault  at least  at most  place
