@@ -28,6 +28,22 @@ test "with too few counters, the report says which places are in doubt" {
   expect run_demo("--alarms 2000 --counters 30 --top 2") == (0, expected)
 }
 
+test "another seed gives another plant" {
+  expected = """
+    5,000 alarms, 100 counters
+
+       fault                                        count  error  place
+    1  line 8 inspector, sensor 244: high pressure    250      0  certain
+    2  line 16 capper, sensor 487: misalignment       127      0  certain
+    3  line 14 packer, sensor 391: low pressure       124     44  in doubt
+
+    No untracked fault has more than 44.
+
+    """
+
+  expect run_demo("--alarms 5000 --counters 100 --top 3 --seed 2") == (0, expected)
+}
+
 // A row of the report's table.
 type PrintedRow { place: Int, name: Text, count: Int, error: Int, verdict: Text }
 
