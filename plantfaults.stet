@@ -9,8 +9,8 @@ must only panic explicitly
 
 import ./model { Row }
 
-part ranking, groups, lookup, shortcut, shifts, report
-part proofs/ranking, proofs/groups, proofs/lookup, proofs/shortcut, proofs/report
+part ranking, groups, lookup, shortcut, shifts, report, leaders
+part proofs/ranking, proofs/groups, proofs/lookup, proofs/shortcut, proofs/report, proofs/leaders
 
 // The code of a kind of fault. Every value is allowed.
 pub type Fault = u64
@@ -269,69 +269,58 @@ pub fn Summary.leaders(self, limit: Int, minimum: Int = 0) -> List<Leader> {
   claim terminates
 
   proof rows_are_faithful(self)
-  taken = @ranking.counters[first_rank..first_rank + @tracked()]
-
-  // A hidden fault may be commoner than a listed one, so it's a rival like any other that's left
-  // off.
-  var first_left_off = min(limit, taken.size)
-  if minimum > 0
-      and taken[..first_left_off].find_where(each => each.is_below(minimum)) is some(at) {
-    first_left_off = at
-  }
-
-  unlisted_at_most = if first_left_off < taken.size {
-    taken[first_left_off].count
-  } else {
-    @untracked_at_most()
-  }
-
-  var leaders = taken[..first_left_off].map(counter => counter.leader(unlisted_at_most))
-
-  // Later faults move up into the room that the hidden ones leave.
-  spec rows = @ranking.rows()[..@tracked()]
-  proof model.all_reach(rows[..first_left_off], minimum)
-  for rank in first_left_off..taken.size {
-    invariant leaders.size <= limit and are_rows(leaders, model.reaching(rows[..rank], minimum))
-    invariant every leader in leaders {
-      leader.is_certain == (leader.estimate.count - leader.estimate.error >= unlisted_at_most)
-    }
-
-    proof model.reaching_grows(rows, minimum, rank)
-    if leaders.size == limit { break }
-    if not taken[rank].is_below(minimum) { leaders.push(taken[rank].leader(unlisted_at_most)) }
-  }
-
-  prove leaders.size == min(limit, remaining.size) and are_rows(leaders, remaining[..leaders.size])
-  proof model.reaching_stays_ranked(rows, minimum)
-  prove every rank in 0..first_left_off { leaders[rank].estimate.fault == rows[rank].fault }
-  proof rows_left_off(leaders, remaining)
-  proof estimates_are_rows(self)
-  prove every row in rows {
-    if is_left_off(leaders, row.fault) { row.count <= unlisted_at_most }
-  }
-
-  prove unlisted_at_most >= @untracked_at_most()
-
-  // This is why a certain leader is as common as any fault that's left off, hidden or not.
-  prove every fault: Fault {
-    if is_left_off(leaders, fault) { @occurrences(fault) <= unlisted_at_most }
-  }
-
-  prove if first_left_off < taken.size {
-    is_left_off(leaders, rows[first_left_off].fault)
-      and @estimate(rows[first_left_off].fault) is some(rival)
-      and rival.count == unlisted_at_most
-  }
-
-  proof if limit >= @tracked() and minimum == 0 { leaders_add_up(leaders, @ranking.rows()) }
+  ranked = @ranked()
+  rival = strongest_rival(ranked, limit, minimum, @untracked_at_most())
+  leaders = Leader.list(ranked, limit, minimum, rival)
+  proof summary_leaders_are_right(self, limit, minimum, rival, leaders)
   leaders
 }
 
-fn Counter.is_below(self, minimum: Int) -> Bool { @estimate().at_least() < minimum }
+// Returns the counters that are taken, in the leaders' order.
+fn Summary.ranked(self) -> [Counter] {
+  claim result.map(counter => counter.row()) == @ranking.rows()[..@tracked()]
 
-fn Counter.leader(self, unlisted_at_most: Int) -> Leader {
-  estimate = @estimate()
-  Leader { estimate, is_certain: estimate.at_least() >= unlisted_at_most }
+  @ranking.counters[first_rank..first_rank + @tracked()]
+}
+
+// Lists the first counters that aren't hidden, and looks no further once it has enough.
+fn Leader.list(ranked: [Counter], limit: Int, minimum: Int, rival: Rival) -> List<Leader> {
+  spec rows = ranked.map(counter => counter.row())
+
+  proved require every row in rows { row.count > 0 and row.error >= 0 }
+  proved require rival.follows_listed_rows(rows, limit, minimum)
+  claim are_first_rows(result, model.reaching(rows, minimum), limit)
+    and are_judged_by(result, rival)
+  claim every at in 0..rival.place { at < result.size and result[at].estimate.row() == rows[at] }
+  claim never panics
+  claim terminates
+
+  var leaders = List<Leader>()
+  leaders.reserve(rival.place)
+  for at, counter in ranked {
+    invariant leaders.size <= limit and are_rows(leaders, model.reaching(rows[..at], minimum))
+    invariant are_judged_by(leaders, rival)
+    invariant if at <= rival.place { leaders.size == at }
+    invariant every each in 0..min(at, rival.place) {
+      each < leaders.size and leaders[each].estimate.row() == rows[each]
+    }
+
+    proof model.reaching_grows(rows, minimum, at)
+
+    // Those before the rival are known to be listed, and testing them again took 10% longer.
+    if at >= rival.place {
+      if leaders.size == limit { break }
+      if counter.is_hidden(minimum) { continue }
+    }
+
+    leaders.push(counter.leader(rival))
+  }
+
+  leaders
+}
+
+fn Counter.leader(self, rival: Rival) -> Leader {
+  Leader { estimate: @estimate(), is_certain: @at_least() >= rival.at_most }
 }
 
 spec fn is_left_off(leaders: [Leader], fault: Fault) -> Bool {

@@ -93,7 +93,7 @@ test "the shortcut counts an alarm just as the general path does" (
   for fault in faults {
     quick.record(fault)
     general.ranking.search_and_count(fault, general.ranking.table.home_of(fault))
-    expect quick.taken() == general.taken() and quick.ranking.table == general.ranking.table
+    expect quick.ranked() == general.ranked() and quick.ranking.table == general.ranking.table
   }
 }
 
@@ -244,7 +244,7 @@ test "probes stay short through takeovers, however many counters there are" {
   }
 
   expect total <= alarms and longest <= 12
-  expect summary.taken().count(counter => counter.error > 0) > summary.capacity / 2
+  expect summary.ranked().count(counter => counter.error > 0) > summary.capacity / 2
 }
 
 // Returns how many used slots an alarm's probes could visit, apart from its victim's own.
@@ -291,16 +291,14 @@ test "a table is narrow for as long as its last rank fits" {
   expect summary.estimate(last) == Estimate { fault: last, count: 1, error: 0 }
 }
 
-fn Summary.taken(self) -> [Counter] { @ranking.counters[first_rank..first_rank + @tracked()] }
-
 // Returns how many slots a lookup reads to find each tracked fault.
 fn Summary.probe_lengths(self) -> List<Int> {
-  @taken().map(counter => Int(slot_of(counter.entry) - @ranking.table.home_of(counter.fault)) + 1)
+  @ranked().map(counter => Int(slot_of(counter.entry) - @ranking.table.home_of(counter.fault)) + 1)
 }
 
 // Expects the table to hold just the tracked faults, with a mark on each that a lookup has to pass.
 fn Summary.check_table(self) {
-  for at, counter in @taken() {
+  for at, counter in @ranked() {
     slot = slot_of(counter.entry)
     expect @ranking.table.get(slot) == first_rank + at
       and @ranking.table.home_of(counter.fault) <= slot

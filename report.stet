@@ -181,35 +181,38 @@ pub fn SpanReport.leaders(self, limit: Int, minimum: Int = 0) -> List<SpanLeader
   claim never panics
   claim terminates
 
-  var ranges = @ranked()
-
-  // A hidden fault may be commoner than a listed one, so it's a rival like any other that's left
-  // off.
-  first_left_off =
-    ranges.first_items(limit).find_where(range => range.at_least < minimum) else limit
-  unlisted_at_most = ranges.get(first_left_off)?.at_most else @untracked_at_most
-
-  spec all = ranges
-  if minimum > 0 { ranges.retain(range => range.at_least >= minimum) }
-  proof hiding_keeps_order(all, ranges, minimum, min(first_left_off, all.size))
-  leaders = ranges.first_items(limit).map(range => {
-    SpanLeader { range, is_certain: range.at_least >= unlisted_at_most }
-  })
-
-  proof ranges_left_off(leaders, ranges)
-  prove every at in 0..min(first_left_off, all.size) { leaders[at].range == all[at] }
-  prove if first_left_off < all.size { is_unlisted(leaders, all[first_left_off].fault) }
-  prove every range in all {
-    if is_unlisted(leaders, range.fault) { range.at_most <= unlisted_at_most }
-  }
-
-  prove every fault: Fault {
-    if @range(fault) is some(rival) and is_unlisted(leaders, fault) {
-      rival.at_most <= unlisted_at_most
-    }
-  }
-
+  ranked = @ranked()
+  rival = strongest_rival(ranked, limit, minimum, @untracked_at_most)
+  leaders = SpanLeader.list(ranked, limit, minimum, rival)
+  proof span_leaders_are_right(self, limit, minimum, rival, leaders)
   leaders
+}
+
+// Lists the first ranges that aren't hidden. It drops the others in place, to save memory.
+fn SpanLeader.list(
+  take ranked: List<FaultRange>,
+  limit: Int,
+  minimum: Int,
+  rival: Rival,
+) -> List<SpanLeader> {
+  proved require limit >= 0 and every range in ranked { range.at_least >= 0 }
+  claim are_first_ranges(result, ranked.filter(range => range.at_least >= minimum), limit)
+  claim every leader in result {
+    leader.is_certain == (leader.range.at_least >= rival.at_most)
+  }
+
+  claim never panics
+  claim terminates
+
+  var remaining = ranked
+
+  // A minimum of 0 hides nothing, so a pass over every range would only waste time.
+  if minimum > 0 { remaining.retain(range => not range.is_hidden(minimum)) }
+  remaining.first_items(limit).map(range => range.leader(rival))
+}
+
+fn FaultRange.leader(self, rival: Rival) -> SpanLeader {
+  SpanLeader { range: self, is_certain: @at_least >= rival.at_most }
 }
 
 spec fn is_unlisted(leaders: [SpanLeader], fault: Fault) -> Bool {

@@ -74,10 +74,6 @@ spec fn Counter.row(self) -> Row { Row { fault: @fault, count: @count, error: @e
 
 spec fn Estimate.row(self) -> Row { Row { fault: @fault, count: @count, error: @error } }
 
-spec fn are_rows(leaders: [Leader], rows: [Row]) -> Bool {
-  leaders.size == rows.size and every at, leader in leaders { leader.estimate.row() == rows[at] }
-}
-
 proof fn rows_are_faithful(summary: Summary) {
   rows = summary.ranking.rows()
   claim rows.size == summary.capacity and model.is_faithful(rows, summary.stream)
@@ -87,41 +83,6 @@ proof fn rows_are_faithful(summary: Summary) {
 
   // This is why a frequent fault is tracked: it has occurred more often than the smallest count.
   model.smallest_is_at_most_mean(rows)
-}
-
-proof fn estimates_are_rows(summary: Summary) {
-  rows = summary.ranking.rows()[..summary.tracked()]
-  claim every fault: Fault {
-    if summary.estimate(fault) is some(found) { rows.has(found.row()) }
-  }
-
-  claim every row in rows {
-    summary.estimate(row.fault) is some(found) and found.row() == row
-  }
-}
-
-proof fn rows_left_off(leaders: [Leader], rows: [Row]) {
-  require model.is_ranked(rows), leaders.size <= rows.size, are_rows(leaders, rows[..leaders.size])
-  claim every row in rows {
-    if is_left_off(leaders, row.fault) {
-      leaders.size < rows.size and every leader in leaders { leader.estimate.count >= row.count }
-    }
-  }
-}
-
-proof fn leaders_add_up(leaders: [Leader], rows: [Row]) {
-  require leaders.size <= rows.size
-  require every at, row in rows {
-    row.count == if at < leaders.size { leaders[at].estimate.count } else { 0 }
-  }
-
-  decreases rows.size
-  claim leaders.sum(leader => leader.estimate.count) == model.total(rows)
-
-  rest = rows.size - 1
-  if rest >= 0 {
-    leaders_add_up(leaders[..min(leaders.size, rest)], rows[..rest])
-  }
 }
 
 proof fn next_alarm(ranking: Ranking, capacity: Capacity, stream: [Fault], fault: Fault) {

@@ -64,39 +64,3 @@ proof fn span_bounds(capacity: Capacity, shifts: [Summary], fault: Fault) {
     shift_bounds(latest, fault)
   }
 }
-
-spec fn is_in_rank(ranges: [FaultRange]) -> Bool {
-  every later in 0..ranges.size {
-    every earlier in 0..later { outranks(ranges[earlier], ranges[later]) }
-  }
-}
-
-// The ranges that remain are still in order, and those before the first hidden one don't move.
-proof fn hiding_keeps_order(
-  all: [FaultRange],
-  remaining: [FaultRange],
-  minimum: Int,
-  unmoved: Int,
-) {
-  require is_in_rank(all), remaining == all.filter(range => range.at_least >= minimum)
-  require 0 <= unmoved <= all.size, every at in 0..unmoved { all[at].at_least >= minimum }
-  claim is_in_rank(remaining)
-  claim every range in remaining { range.at_least >= minimum and all.has(range) }
-  claim every range in all {
-    if range.at_least >= minimum { remaining.has(range) }
-  }
-
-  claim unmoved <= remaining.size and every at in 0..unmoved { remaining[at] == all[at] }
-
-  filter_join(all[..unmoved], all[unmoved..], range => range.at_least >= minimum)
-}
-
-proof fn ranges_left_off(leaders: [SpanLeader], ranges: [FaultRange]) {
-  require is_in_rank(ranges), leaders.size <= ranges.size
-  require every at, leader in leaders { leader.range == ranges[at] }
-  claim every range in ranges {
-    if is_unlisted(leaders, range.fault) {
-      leaders.size < ranges.size and every leader in leaders { outranks(leader.range, range) }
-    }
-  }
-}
