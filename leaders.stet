@@ -47,3 +47,21 @@ fn strongest_rival(
 
   Rival { place, at_most: ranked.get(place)?.at_most() else untracked_at_most }
 }
+
+// A leader of either kind, for claims.
+internal trait Listed {
+  spec listed_fault(self) -> Fault
+}
+
+Leader is Listed {
+  spec fn listed_fault(self) -> Fault { @estimate.fault }
+}
+
+SpanLeader is Listed {
+  spec fn listed_fault(self) -> Fault { @range.fault }
+}
+
+// Whether a fault isn't on a list, because it's untracked, it's hidden or there was no room for it.
+internal spec fn is_left_off(leaders: [any Listed], fault: Fault) -> Bool {
+  every leader in leaders { leader.listed_fault() != fault }
+}

@@ -323,10 +323,6 @@ fn Counter.leader(self, rival: Rival) -> Leader {
   Leader { estimate: @estimate(), is_certain: @at_least() >= rival.at_most }
 }
 
-spec fn is_left_off(leaders: [Leader], fault: Fault) -> Bool {
-  every leader in leaders { leader.estimate.fault != fault }
-}
-
 // Returns how many faults have a counter.
 pub fn Summary.tracked(self) -> Int {
   claim 0 <= result <= @capacity

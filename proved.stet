@@ -1,6 +1,6 @@
 // Proves the promises about a whole stream or span, using only the calls that a user can make.
 // This file has no "pub module" line, so the package's users can't import it.
-import ./plantfaults { Capacity, Fault, ShiftLog, SpanReport, Summary }
+import ./plantfaults { Capacity, Fault, ShiftLog, SpanReport, Summary, is_left_off }
 
 // Returns a new summary that has been given a batch of alarms, and then some more one at a time.
 pub fn summarize(capacity: Capacity, seed: u64, batch: [Fault], singles: [Fault]) -> Summary {
@@ -55,11 +55,7 @@ pub proof fn answers_follow_from_the_stream(
   if one.leaders(limit, minimum) returns left and other.leaders(limit, minimum) returns right {
     prove left.size == right.size
     prove every at in 0..left.size { left[at].estimate == right[at].estimate }
-    prove every each: Fault {
-      (every leader in left { leader.estimate.fault != each })
-        == (every leader in right { leader.estimate.fault != each })
-    }
-
+    prove every each: Fault { is_left_off(left, each) == is_left_off(right, each) }
     prove every at in 0..left.size { left[at].is_certain == right[at].is_certain }
   }
 }
@@ -165,14 +161,10 @@ proof fn leaders_follow_from_the_ranges(
   (left, right) = (one.leaders(limit, minimum), other.leaders(limit, minimum))
   shared = min(left.size, right.size)
   first_places_agree(one, other, limit, minimum, shared)
-  prove if shared < left.size {
-    every leader in right { leader.range.fault != left[shared].range.fault }
-  }
+  prove if shared < left.size { is_left_off(right, left[shared].range.fault) }
 
   // Likewise the other way around, so neither list can be the longer.
-  prove if shared < right.size {
-    every leader in left { leader.range.fault != right[shared].range.fault }
-  }
+  prove if shared < right.size { is_left_off(left, right[shared].range.fault) }
 
   prove if shared < left.size {
     other.range(left[shared].range.fault) == left[shared].range
@@ -185,11 +177,7 @@ proof fn leaders_follow_from_the_ranges(
   }
 
   prove left.size == right.size
-  prove every each: Fault {
-    (every leader in left { leader.range.fault != each })
-      == (every leader in right { leader.range.fault != each })
-  }
-
+  prove every each: Fault { is_left_off(left, each) == is_left_off(right, each) }
   prove every at in 0..shared { left[at].is_certain == right[at].is_certain }
 }
 

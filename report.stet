@@ -155,7 +155,7 @@ pub fn SpanReport.leaders(self, limit: Int, minimum: Int = 0) -> List<SpanLeader
   // A fault whose range reaches the minimum is only left off for lack of room, and never for one
   // that it outranks.
   claim every fault: Fault {
-    if @range(fault) is some(range) and range.at_least >= minimum and is_unlisted(result, fault) {
+    if @range(fault) is some(range) and range.at_least >= minimum and is_left_off(result, fault) {
       result.size == limit and every leader in result { outranks(leader.range, range) }
     }
   }
@@ -164,7 +164,7 @@ pub fn SpanReport.leaders(self, limit: Int, minimum: Int = 0) -> List<SpanLeader
   claim every leader in result {
     leader.is_certain
       == (leader.range.at_least >= @untracked_at_most and every fault: Fault {
-        if @range(fault) is some(rival) and is_unlisted(result, fault) {
+        if @range(fault) is some(rival) and is_left_off(result, fault) {
           leader.range.at_least >= rival.at_most
         }
       })
@@ -173,7 +173,7 @@ pub fn SpanReport.leaders(self, limit: Int, minimum: Int = 0) -> List<SpanLeader
   // One that's called certain has occurred at least as often as every fault that was left off, even
   // a hidden one.
   claim every leader in result, fault: Fault {
-    if leader.is_certain and is_unlisted(result, fault) {
+    if leader.is_certain and is_left_off(result, fault) {
       @occurrences(leader.range.fault) >= @occurrences(fault)
     }
   }
@@ -213,10 +213,6 @@ fn SpanLeader.list(
 
 fn FaultRange.leader(self, rival: Rival) -> SpanLeader {
   SpanLeader { range: self, is_certain: @at_least >= rival.at_most }
-}
-
-spec fn is_unlisted(leaders: [SpanLeader], fault: Fault) -> Bool {
-  every leader in leaders { leader.range.fault != fault }
 }
 
 spec fn outranks(one: FaultRange, other: FaultRange) -> Bool {

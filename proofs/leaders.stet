@@ -163,7 +163,7 @@ proof fn span_leaders_are_right(
   claim every fault: Fault {
     if report.range(fault) is some(range)
         and range.at_least >= minimum
-        and is_unlisted(leaders, fault) {
+        and is_left_off(leaders, fault) {
       leaders.size == limit and every leader in leaders { outranks(leader.range, range) }
     }
   }
@@ -171,19 +171,19 @@ proof fn span_leaders_are_right(
   // No fault that's left off, hidden or not, can be stronger than the rival.
   claim rival.at_most >= report.untracked_at_most
   claim every fault: Fault {
-    if report.range(fault) is some(range) and is_unlisted(leaders, fault) {
+    if report.range(fault) is some(range) and is_left_off(leaders, fault) {
       range.at_most <= rival.at_most
     }
   }
 
   // The rival really is left off, so no leader is put in doubt for nothing.
-  claim if rival.place < ranked.size { is_unlisted(leaders, ranked[rival.place].fault) }
+  claim if rival.place < ranked.size { is_left_off(leaders, ranked[rival.place].fault) }
 
   hiding_keeps_order(ranked, remaining, minimum, rival.place)
   ranges_left_off(leaders, remaining)
   prove every at in 0..rival.place { leaders[at].range == ranked[at] }
   prove every range in ranked {
-    if is_unlisted(leaders, range.fault) { range.at_most <= rival.at_most }
+    if is_left_off(leaders, range.fault) { range.at_most <= rival.at_most }
   }
 }
 
@@ -217,7 +217,7 @@ proof fn ranges_left_off(leaders: [SpanLeader], ranges: [FaultRange]) {
   require is_in_rank(ranges), leaders.size <= ranges.size
   require every at, leader in leaders { leader.range == ranges[at] }
   claim every range in ranges {
-    if is_unlisted(leaders, range.fault) {
+    if is_left_off(leaders, range.fault) {
       leaders.size < ranges.size and every leader in leaders { outranks(leader.range, range) }
     }
   }
