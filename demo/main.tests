@@ -1,5 +1,6 @@
 import clock { FakeClock }
 import system { FakeEnv, FakeLog, FakeStdout }
+import ./plant { fault_name }
 
 // Returns the exit code and the output.
 fn run_demo(arguments: Str) -> (u8, Text) {
