@@ -67,12 +67,14 @@ fn Table.clear(edit self) {
   @wide.fill(no_rank)
 }
 
+// 2^64 divided by the golden ratio, which spreads consecutive codes evenly.
+const hash_factor: u64 = 0x9e37_79b9_7f4a_7c15
+
 // One multiplication isn't enough, since it crowds codes that are certain distances apart into a
-// few slots.
+// few slots. tests/strides.stet has two such distances.
 inline fn hash_of(fault: Fault, seed: u64) -> u64 {
-  factor: u64 = 0x9e37_79b9_7f4a_7c15
   seeded = fault ^ seed
-  ((seeded *% factor) ^ seeded.mul_high(factor)) *% factor
+  ((seeded *% hash_factor) ^ seeded.mul_high(hash_factor)) *% hash_factor
 }
 
 // Returns the slot where a lookup of the fault starts.

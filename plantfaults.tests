@@ -2,6 +2,7 @@ import runtime
 import sim
 import tasks
 import ./tests/helpers { FewCounters, FewFaults, FewShifts, few_faults }
+import ./tests/strides { fibonacci_stride, inverse_stride }
 
 fn summary_of(capacity: Capacity, faults: [Fault]) -> Summary {
   var summary = Summary.new(capacity)
@@ -219,8 +220,14 @@ test "faults that share a home are counted as if they didn't" (
   }
 }
 
+// If the factor changes, this fails, since the strides would no longer be the hard ones.
+test "the strides undo one multiplication by the hash's factor" {
+  expect inverse_stride *% hash_factor == 1
+  expect fibonacci_stride *% hash_factor > u64.max_value() - u64.max_value() / 1_000_000
+}
+
 test "codes that follow a pattern don't make long probes" {
-  stride: u64 = each(1, 1000, 1 << 16, 1 << 32, 1 << 52, 832_040, 0xf1de_83e1_9937_733d)
+  stride: u64 = each(1, 1000, 1 << 16, 1 << 32, 1 << 52, fibonacci_stride, inverse_stride)
   var summary = Summary.new(4096, each(0, 1, u64.max_value()))
   for n in 0..4096 { summary.record(u64(n) *% stride) }
   expect summary.probe_lengths().all(length => length <= 6)
@@ -231,7 +238,7 @@ test "codes that follow a pattern don't make long probes" {
 // capacity.
 test "probes stay short through takeovers, however many counters there are" {
   // With a power of two above 2^46, the codes would wrap around and repeat.
-  stride: u64 = each(1, 1000, 1 << 16, 1 << 32, 1 << 46, 832_040, 0xf1de_83e1_9937_733d)
+  stride: u64 = each(1, 1000, 1 << 16, 1 << 32, 1 << 46, fibonacci_stride, inverse_stride)
   var summary = Summary.new(each(16, 512, 4096, max_narrow_capacity + 1))
   alarms = max(3 * summary.capacity, 20_000)
   var total = 0, longest = 0

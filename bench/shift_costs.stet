@@ -2,6 +2,7 @@
 // prints how long ending a shift takes. For the peak memory, run it under `time -v`.
 import cli
 import plantfaults { Fault, ShiftLog, ShiftsKept }
+import ../tests/strides { inverse_stride }
 
 // Fills a log, and times the ending of its shifts.
 data Options {
@@ -21,7 +22,7 @@ fn fill_open_shift(edit log: ShiftLog, stride: u64) {
 
 fn main() -> u8 {
   options = cli.read<Options>("shift_costs") catch e { return cli.report(e) }
-  stride: u64 = if options.in_order { 1 } else { 0xf1de_83e1_9937_733d }
+  stride: u64 = if options.in_order { 1 } else { inverse_stride }
   var log = ShiftLog.new(counters, options.shifts), time = 0s
   fill_open_shift(edit log, stride)
 

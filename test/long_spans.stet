@@ -1,6 +1,7 @@
 // Lists every leader of long spans whose shifts share no fault, which is the most work that a
 // report can be. It fails if 90 shifts take a second.
 import plantfaults { FaultRange, ShiftLog, ShiftsKept, SpanLeader, max_shifts_kept }
+import ../tests/strides { inverse_stride }
 
 const counters = 4096
 
@@ -33,7 +34,7 @@ fn time_to_list(log: ShiftLog) -> Duration {
 
 fn main() {
   // Codes in order, codes that differ only in their high bits, and scattered ones.
-  for stride in [u64(1), 1 << 40, 0xf1de_83e1_9937_733d] {
+  for stride in [u64(1), 1 << 40, inverse_stride] {
     // It keeps the best time, so other work on the machine hardly counts.
     log = full_log(90, stride)
     var best = 1h
@@ -43,6 +44,6 @@ fn main() {
     if best >= 1s { panic("listing every leader took a second") }
   }
 
-  longest = time_to_list(full_log(max_shifts_kept, 0xf1de_83e1_9937_733d))
+  longest = time_to_list(full_log(max_shifts_kept, inverse_stride))
   Console.print("{max_shifts_kept} shifts: {longest.ms()} ms")
 }
