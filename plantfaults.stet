@@ -15,7 +15,10 @@ part proofs/ranking, proofs/groups, proofs/lookup, proofs/shortcut, proofs/repor
 // The code of a kind of fault. Every value is allowed.
 pub type Fault = u64
 
-// The most counters that a summary can have.
+// The most counters that a summary can have. The exact value comes from an earlier lookup, and
+// stays because callers can see it. Today's limit is that `max_homes` plus a slot for each counter
+// has to stay below `passed_mark` (lookup.stet). That would allow nearly 2^30 counters, but with
+// only one home for each, so probes would be long.
 pub const max_capacity = 252_645_135
 
 // A number of counters.

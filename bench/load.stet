@@ -1,5 +1,6 @@
-// Times TICKET.md's load: the plant's twenty million alarms, counted ten times over. It prints a
-// digest of every answer that it reads, so that two builds can be compared, and logs the times.
+// Times a typical load: the plant's twenty million alarms, counted ten times over, with reports
+// along the way. It prints a digest of every answer that it reads, so that two builds can be
+// compared, and logs the times.
 import plantfaults { Estimate, Fault, Summary }
 import ../demo/plant { Plant }
 

@@ -4,7 +4,7 @@ import random
 import ./helpers { FewCounters, FewFaults, FewShifts, few_faults, log_of, report_on }
 import ./plain { OrderedSummary }
 
-// A report in the ticket's words, which asks every shift about every fault.
+// A report as README.md words it, which asks every shift about every fault.
 type PlainReport { capacity: Capacity, stream: List<Fault>, shifts: List<OrderedSummary> }
 
 fn PlainReport.of(capacity: Capacity, span: [List<Fault>]) -> PlainReport {
