@@ -1,12 +1,23 @@
 # plantfaults
 
-A fixed-size Space-Saving summary that names the commonest faults in an endless stream of alarms, and
-says how far each count could be off. When every counter is taken, an untracked fault takes over a
-smallest one, and inherits its count as possible error. An alarm takes constant time on average, and
-allocates nothing. A shift log keeps a summary for each of the latest shifts, and reports on any span
-of them.
+This package is for a plant's maintenance software. A plant raises alarms without end, and can have a
+million kinds of fault. The package names the faults that occur most often, in a fixed amount of memory,
+and says how far each figure could be off. It can do that for all the alarms, or for the latest shifts.
 
-Add it to your project with `stet add DIR plant/plantfaults`, where DIR is this folder.
+It works by keeping a *summary* of the alarms, by a method called Space-Saving.
+- Each alarm names a *fault*, which is any 64-bit code of yours.
+- A *counter* tracks one fault at a time, and a summary has a fixed number of them. When all are taken,
+  an untracked fault takes over one with the smallest count.
+- A counter's *count* goes up by one with each alarm of its fault. A fault that takes over a counter
+  inherits its count, so a count can be too high, but is never too low.
+- A fault's *error* is the count that it inherited. So it has really occurred at least its count minus
+  its error, and at most its count.
+- The *leaders* are the faults with the highest counts.
+
+## Finding the commonest faults
+
+In your own Stet project, run `stet add DIR plant/plantfaults`, where DIR is this folder. Then put this
+in src/main.stet, and run `stet run`.
 
 ```stet
 import plant/plantfaults { Summary }
@@ -29,24 +40,28 @@ fault 101: 5 to 5 times
 fault 422: 3 to 4 times
 ```
 
-A fault is any 64-bit code of yours. To be sure of catching every fault that makes up more than 1/n
-of the alarms, use n counters. Each takes up to about 128 bytes (106 with 4,096 counters), and no
-error is ever above `alarms / n`.
+Fault 101 has had its counter from the start, so its count is exact. Fault 422 took over fault 317's,
+whose count was 1, so it has a count of 4 and an error of 1.
+
+To be sure of catching every fault that makes up more than 1/n of the alarms, use n counters. No error
+is then above the alarms divided by n.
 
 | Call | What it does |
 |-|-|
-| `Summary.new(capacity, seed = 0)` | Makes a summary with that many counters, from 1 to `max_capacity` (252,645,135). The seed never changes an answer. Pass a random one if someone could choose codes so as to slow the lookup down. |
+| `Summary.new(capacity, seed = 0)` | Makes a summary with that many counters. The seed never changes an answer. Pass a random one if someone could choose codes so as to slow the lookup down. |
 | `record(fault)` | Counts one alarm. |
 | `record_all(faults)` | Counts a batch, with the same result, and usually faster. |
 | `estimate(fault)` | Returns a tracked fault's `count` and `error`, or none. It has occurred between `at_least()` and `count` times. |
 | `untracked_at_most()` | No untracked fault has occurred more often than this. It's the smallest count, or 0 while a counter is free. |
 | `leaders(limit, minimum = 0)` | Lists the highest counts, highest first, without the faults whose `at_least()` is below the [minimum](#a-minimum). If a leader `is_certain`, no fault that's left off the list has occurred more often. That says nothing about the order within the list. |
-| `alarms`, `capacity`, `tracked()` | How many alarms were seen, how many counters there are, and how many are taken. |
+| `alarms`, `capacity`, `tracked()` | Say how many alarms were seen, how many counters there are, and how many are taken. |
 
 ## The latest shifts
 
 A summary never forgets, so old alarms can hide the part that needs mending today. A `ShiftLog`
-counts each shift as a new summary would, and drops the oldest when too many would be kept.
+counts each shift as a new summary would, and drops the oldest when too many would be kept. It reports
+on any *span* of consecutive shifts that it keeps. A report gives each tracked fault a *range*: it has
+occurred "at least" so many times, and "at most" so many.
 
 ```stet
 import plant/plantfaults { ShiftLog }
@@ -73,40 +88,19 @@ fault 4: 2 to 4 times, in doubt
 
 | Call on a log | What it does |
 |-|-|
-| `ShiftLog.new(capacity, shifts_kept, seed = 0)` | Makes a log with shift 1 open. It keeps from 1 to `max_shifts_kept` (1,000) shifts, counting the open one, and takes the memory for that many summaries at once. A report needs [more](#a-reports-memory). |
+| `ShiftLog.new(capacity, shifts_kept, seed = 0)` | Makes a log with shift 1 open. It keeps that many shifts, counting the open one, with `capacity` counters for each. |
 | `record(fault)`, `record_all(faults)` | Count alarms in the open shift. |
-| `end_shift()` | Ends the open shift, even an empty one, and opens the next. It takes time in proportion to the counters plus the shifts kept, and longer once the log outgrows the processor's cache. With 4,096 counters, all taken, that's about 17 microseconds with 3 shifts kept, 80 with 90, and 90 with 1,000. |
-| `oldest_shift()`, `open_shift` | The numbers of the first and last shifts that are kept. |
-| `alarms`, `capacity`, `shifts_kept` | How many alarms the log has ever recorded, and the numbers that it was made with. |
+| `end_shift()` | Ends the open shift, even an empty one, and opens the next. |
+| `oldest_shift()`, `open_shift` | Give the numbers of the first and last shifts that are kept. |
+| `alarms`, `capacity`, `shifts_kept` | Say how many alarms the log has ever recorded, and the numbers that it was made with. |
 | `report(first, last)` | Returns a `SpanReport` on those shifts and all between, or none if the span is backwards or not wholly kept. The report stays as it is when the log changes. |
 
 | Call on a report | What it does |
 |-|-|
-| `alarms` | How many alarms the span had. |
-| `untracked_at_most` | The sum of its shifts' limits. No fault without a range has occurred more often. |
+| `alarms` | Says how many alarms the span had. |
+| `untracked_at_most` | Gives the sum of its shifts' limits for untracked faults. No fault without a range has occurred more often. |
 | `range(fault)` | Returns a fault's `at_least` and `at_most`, or none if no shift of the span tracks it. A shift that tracks it adds its count minus its error to the first, and its count to the second. Any other adds its limit for untracked faults to the second, so these needn't add up to the alarms. |
 | `leaders(limit, minimum = 0)` | Lists ranges by highest `at_most`, then highest `at_least`, then lowest code, without those whose `at_least` is below the [minimum](#a-minimum). A leader `is_certain` exactly when its `at_least` reaches `untracked_at_most` and every `at_most` that's left off the list. |
-
-A report visits every counter of its span, and `leaders` sorts every range, whatever the limit. For
-90 shifts with 4,096 counters that share no fault, the two take about 50 ms, and for 1,000 about 1 s.
-
-### A report's memory
-
-A log's memory is fixed, but a report and its leaders need memory of their own, which can be about as
-much again. It grows with the number of different faults that the span's shifts track, which is at most
-its shifts times the counters. The peak is about 90 to 120 bytes for each of those faults. A small
-limit or a high minimum saves little or none of it, since `leaders` copies and sorts every range.
-
-These are a whole program's measured peaks, with 4,096 counters that are all taken, no fault in two
-shifts, and a report on all the shifts. bench/shift_costs.stet makes those runs.
-
-| Shifts kept | The log alone | With a report and one leader | With a report and every leader |
-|-:|-:|-:|-:|
-| 90 | 39 MiB | 72 MiB | 72 MiB |
-| 1,000 | 416 MiB | 769 MiB | 773 MiB |
-
-Those are the highest that were seen. If the ranges happen to be in order already, the sort needs less,
-and the peaks with one leader are 63 and 675 MiB.
 
 ## A minimum
 
@@ -121,9 +115,6 @@ list is empty. Only that list is affected: a hidden fault is still counted, and 
 
 A hidden fault may really be commoner than a listed one, so for `is_certain` it counts as left off
 the list. Raising the minimum can therefore put a leader in doubt.
-
-A summary's `leaders` takes time in proportion to the list's size, plus the hidden faults that it
-passes, which may be all of them.
 
 ## The demo
 
@@ -173,6 +164,131 @@ Counting took 350 ms.
 The time covers recording the alarms and ending the shifts, including the shifts that were dropped.
 It leaves out making up the plant's alarms, making the summary or the log, and reporting.
 
+## Limits
+
+- A summary, or a shift, has from 1 to `max_capacity` (252,645,135) counters.
+- A log keeps from 1 to `max_shifts_kept` (1,000) shifts, and can number 2^63 - 1 in all.
+- A summary can count 2^63 - 3 alarms, and so can a log over its whole life.
+- The `limit` and `minimum` of `leaders` can't be negative.
+
+Those are checked at run time, with a panic. So is overflow in the `at_least()` of an Estimate that
+you made up. `new`, `report` and `leaders` can also run out of memory.
+
+A program that imports the package can be released under `must only panic explicitly`, but not under
+`must not panic`.
+
+## What's proved and what's tested
+
+### Proved
+
+These hold for every capacity and seed, after any mix of alarms, batches and ended shifts. A summary's
+"at least" is a count minus its error, and its "at most" is the count.
+
+For both a summary and a report on a span:
+- A tracked fault's true count is between its "at least" and its "at most". Any other fault's is no
+  more than `untracked_at_most`.
+- A fault is tracked if it has occurred more often than the alarms divided by the counters (one
+  shift's, for a span). No "at least" is further than that figure below its "at most".
+- The leaders have the same figures that `estimate` or `range` gives. They come by highest "at most",
+  with none twice. A span's ties go by highest "at least", and then by lowest code.
+- Each leader's "at least" reaches the minimum, so it has really occurred that often. A tracked fault
+  that reaches the minimum is only left off for lack of room, and never for one that should come after
+  it.
+- A leader is certain exactly when its "at least" reaches `untracked_at_most` and every "at most" that's
+  left off, even a hidden one. It has then occurred at least as often as every fault that's left off.
+- The same alarms and capacity give the same answers, down to the order of ties. The seed, the batches
+  and the alarms outside a span make no difference.
+- Recording, ending a shift and reading always end, and only panic as [Limits](#limits) says.
+
+For a summary, and so for each shift:
+- The counts add up to the alarms seen.
+- `untracked_at_most()` is never above any count, or above the alarms divided by the counters.
+- After `record`, its fault is tracked. Another fault only loses its counter to an untracked one, when
+  all are taken and none has a smaller count.
+
+For a log:
+- Each kept shift has a summary of just its own alarms. A report's figures are added up from those, as
+  [The latest shifts](#the-latest-shifts) describes.
+- A span gives a report exactly when it's wholly kept and isn't backwards.
+
+The demo is proved to record alarms and end shifts only inside the function that times them
+(`time_of`). It never makes up an alarm, makes a summary or a log, asks for a report or lists leaders in
+there.
+
+The compiler also checks that `record`, `record_all` and `end_shift` never allocate or free memory. It
+does that for this package's own builds, and not again for a program that imports it, or for JavaScript.
+
+### Only tested
+
+- An alarm takes constant time on average. One test limits the lookup's probes for patterned codes,
+  with 16 to 65,534 counters. test/constant_time.stet fails if 256 times the counters (and a log's
+  shifts) make an alarm more than six times as slow, so it would miss a cost that grows as slowly as a
+  binary search's.
+- Listing every leader of 90 shifts takes less than a second (test/long_spans.stet).
+- The demo's reports agree with its plant's true counts, and the times from `time_of` add up to the one
+  that it prints. The plant itself is only tested too.
+
+The tests also compare the proved rules with true counts and with plain versions of a summary and a
+report, from short streams (tests/) up to twenty million alarms (test/full_size.stet). To check it
+all, run `stet prove` and `stet test --scripts`.
+
+## Time and memory
+
+The figures here are only measured, on one core of a shared Xeon server, which is up to twice as slow
+when it's busy.
+
+### A summary
+
+Each counter takes up to about 128 bytes (106 with 4,096 counters). These are the nanoseconds for each
+alarm, over twenty million alarms with 4,096 counters. test/full_size.stet prints them.
+
+| Stream | `record_all` | `record` |
+|-|-:|-:|
+| The demo's plant | 11 | 12 |
+| A million equally likely faults | 10 | 10 |
+| 4,097 faults in turn, so that every alarm takes over a counter | 11 | 10 |
+| 4,096 equally likely faults, which tie and so miss the [shortcut](#how-it-works) | 21 | 21 |
+| One fault | 7 | 6 |
+
+A summary that outgrows the processor's cache is slower: with a million counters, the plant takes 55
+to 70 ns. bench/load.stet times ten rounds of the plant's alarms, with reports along the way, in about
+2.3 s.
+
+Codes that are chosen to collide under a known seed, such as the default, can make a lookup as long as
+there are counters. With 4,096, an alarm then takes about 3,000 times as long.
+
+A summary's `leaders` takes time in proportion to the list's size, plus the hidden faults that it
+passes, which may be all of them.
+
+### A log
+
+A log takes the memory for all of its shifts' summaries when it's made.
+
+Ending a shift takes time in proportion to the counters plus the shifts kept, and longer once the log
+outgrows the processor's cache. With 4,096 counters, all taken, that's about 17 microseconds with 3
+shifts kept, 80 with 90, and 90 with 1,000. bench/shift_costs.stet measures it.
+
+### A report
+
+A report visits every counter of its span, and `leaders` sorts every range, whatever the limit. For
+90 shifts with 4,096 counters that share no fault, the two take about 50 ms, and for 1,000 about 1 s.
+
+A log's memory is fixed, but a report and its leaders need memory of their own, which can be about as
+much again. It grows with the number of different faults that the span's shifts track, which is at most
+its shifts times the counters. The peak is about 90 to 120 bytes for each of those faults. A small
+limit or a high minimum saves little or none of it, since `leaders` copies and sorts every range.
+
+These are a whole program's measured peaks, with 4,096 counters that are all taken, no fault in two
+shifts, and a report on all the shifts. bench/shift_costs.stet makes those runs.
+
+| Shifts kept | The log alone | With a report and one leader | With a report and every leader |
+|-:|-:|-:|-:|
+| 90 | 39 MiB | 72 MiB | 72 MiB |
+| 1,000 | 416 MiB | 769 MiB | 773 MiB |
+
+Those are the highest that were seen. If the ranges happen to be in order already, the sort needs less,
+and the peaks with one leader are 63 and 675 MiB.
+
 ## How it works
 
 The counters are ranked by count in one flat array. Those with equal counts stand side by side and
@@ -183,99 +299,10 @@ no other, or take over the next smallest one. A shortcut counts both kinds by th
 so the processor needn't guess which is coming (shortcut.stet).
 
 When a shift ends, a log clears its oldest summary in place, for the next (shifts.stet). A report
-adds up each tracked fault's counters in one pass over the span (report.stet).
-
-These are a summary's nanoseconds for each alarm, over twenty million alarms with 4,096 counters, on
-one core of a shared Xeon server, which is up to twice as slow when it's busy. test/full_size.stet
-prints them.
-
-| Stream | `record_all` | `record` |
-|-|-:|-:|
-| The demo's plant | 11 | 12 |
-| A million equally likely faults | 10 | 10 |
-| 4,097 faults in turn, so that every alarm takes over a counter | 11 | 10 |
-| 4,096 equally likely faults, which tie and so miss the shortcut | 21 | 21 |
-| One fault | 7 | 6 |
-
-A summary that outgrows the processor's cache is slower: with a million counters, the plant takes 55
-to 70 ns.
-
-bench/load.stet times ten rounds of the plant's alarms, with reports along the way, in about 2.3 s.
-bench/shift_costs.stet times the ending of a shift.
-
-## What's proved and what's tested
-
-**Proved** of a summary's calls, for every capacity, seed and stream, and any mix of `record` and
-`record_all`:
-- A tracked fault's true count is between its count minus its error, and its count. That holds for
-  `estimate` and `leaders`, which agree, and no error is above `alarms / capacity`.
-- A fault that has occurred more often than the alarms divided by the counters has an `estimate`.
-- The counts of all the tracked faults add up to the alarms seen.
-- No untracked fault has occurred more often than `untracked_at_most()`, and that's never above any
-  count, or above `alarms / capacity`.
-- After `record`, its fault is tracked. Another fault only loses its counter to an untracked one, when
-  all are taken and none has a smaller count.
-- The leaders come highest count first, with none twice. Each one's `at_least()` reaches the minimum,
-  so it has really occurred that often. A fault whose `at_least()` reaches the minimum is only left
-  off for lack of room, and never for one with a lower count.
-- A certain leader has occurred at least as often as every fault that's left off, even a hidden one.
-- A leader is certain exactly when its `at_least()` reaches both `untracked_at_most()` and the count
-  of every tracked fault that's left off.
-- The same alarms and capacity give the same answers, down to the order of ties, whatever the seed or
-  the batches.
-- Recording and reading always end, whatever the codes, and only panic as listed at the end of this page.
-
-**Proved** of a log and its reports, after any mix of alarms, batches and ended shifts:
-- Each kept shift has a summary of just its own alarms, so all of the above holds for it.
-- A span gives a report exactly when it's wholly kept and isn't backwards.
-- A report's `alarms`, `untracked_at_most` and ranges are added up from its shifts, as
-  [The latest shifts](#the-latest-shifts) describes.
-- A fault's true count in the span is within its range, or if it has none, at most `untracked_at_most`.
-- A fault that has occurred more often than the span's alarms divided by one shift's counters has a
-  range, and no range is wider than that.
-- The leaders come by highest `at_most`, then highest `at_least`, then lowest code, with none twice.
-- Each leader's `at_least` reaches the minimum, so it has really occurred that often. A fault whose
-  `at_least` reaches the minimum is only left off for lack of room, and never for one that should come
-  after it.
-- A leader is certain exactly when its `at_least` reaches both `untracked_at_most` and every `at_most`
-  that's left off. It has then occurred at least as often as every fault that's left off, even a
-  hidden one.
-- Neither the seed, the batches nor the alarms outside a span change its report's answers.
-- Recording, ending a shift and reporting always end, and only panic as listed at the end of this page.
-
-**Proved** of the demo: it only records an alarm or ends a shift inside the function that times them
-(`time_of` in demo/main.stet). It never makes up an alarm, makes a summary or a log, asks for a report
-or lists leaders in there. That those times add up to the printed one is only tested.
-
-The compiler also checks that `record`, `record_all` and `end_shift` never allocate or free memory, so
-a log's memory is fixed, though [a report needs more](#a-reports-memory). It does that for this
-package's own builds, and not again for a program that imports it, or for JavaScript.
+adds up each tracked fault's counters in one pass over the span (report.stet). A summary and a report
+list their leaders by the same steps (leaders.stet).
 
 The package's claims are in plantfaults.stet, shifts.stet, report.stet and proved.stet. They take the
 true counts from a list of every alarm, which only exists in the proofs. With or without the shortcut,
-the code is proved to hold the same rows as Space-Saving on a plain list (model.stet). proofs/ says what
-the groups, the lookup, the shortcut and a report's sums keep true.
-
-**Only tested:**
-- Constant time on average. The proofs say nothing of time, and codes that are chosen to collide under
-  a known seed, such as the default, can make a probe as long as there are counters. With 4,096, an
-  alarm then takes about 3,000 times as long. A test limits the probes of patterned codes through
-  takeovers, with 16 to 65,534 counters. test/constant_time.stet fails if 256 times the counters make
-  an alarm more than six times as slow, so it misses a cost that grows as slowly as a binary search's.
-  It tries a log too, with 256 times the shifts as well.
-- A report's time. test/long_spans.stet fails if listing every leader of 90 shifts takes a second.
-- The rest of the demo, and its plant. Its reports are compared with the plant's true counts.
-  test/demo_time.sh compares its time with the whole run's, when shifts are short.
-
-The times and sizes on this page are only measured.
-
-The tests also check the proved rules, without the model. tests/rules.tests does that after every
-alarm of short streams, and test/full_size.stet checks the counts and the leaders after twenty
-million. That script and tests/same_as_plain.tests compare whole rankings with a plain version
-(tests/plain.stet). tests/shift_rules.tests compares every span of small logs with a plain report,
-and with the true counts.
-
-**Checked at run time,** with a panic: a capacity or a number of shifts to keep that's out of range, a
-negative `limit` or `minimum`, more than 2^63 - 3 alarms in a summary or in a log's whole life, more
-than 2^63 - 1 shifts, and overflow in `at_least()` of an Estimate that you made up. `new`, `report`
-and `leaders` can also run out of memory.
+the code is proved to hold the same rows as Space-Saving on a plain list (model.stet). proofs/ has the
+lemmas, and says what each structure keeps true.
