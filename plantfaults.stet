@@ -301,13 +301,13 @@ fn Leader.list(ranked: [Counter], limit: Int, minimum: Int, rival: Rival) -> Lis
   var leaders = List<Leader>()
   leaders.reserve(rival.place)
   for at, counter in ranked {
+    // The list has just those of the earlier rows that aren't hidden.
     invariant leaders.size <= limit and are_rows(leaders, model.reaching(rows[..at], minimum))
-    invariant are_judged_by(leaders, rival)
-    invariant if at <= rival.place { leaders.size == at }
     invariant every each in 0..min(at, rival.place) {
       each < leaders.size and leaders[each].estimate.row() == rows[each]
     }
 
+    // That's the start of the whole answer, so it's safe to stop at the limit.
     proof model.reaching_grows(rows, minimum, at)
 
     // Those before the rival are known to be listed, and testing them again took 10% longer.

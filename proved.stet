@@ -166,16 +166,6 @@ proof fn leaders_follow_from_the_ranges(
   // Likewise the other way around, so neither list can be the longer.
   prove if shared < right.size { is_left_off(left, right[shared].range.fault) }
 
-  prove if shared < left.size {
-    other.range(left[shared].range.fault) == left[shared].range
-      and left[shared].range.at_least >= minimum
-  }
-
-  prove if shared < right.size {
-    one.range(right[shared].range.fault) == right[shared].range
-      and right[shared].range.at_least >= minimum
-  }
-
   prove left.size == right.size
   prove every each: Fault { is_left_off(left, each) == is_left_off(right, each) }
   prove every at in 0..shared { left[at].is_certain == right[at].is_certain }

@@ -21,6 +21,7 @@ spec fn Rival.follows_listed_rows(self, rows: [Row], limit: Int, minimum: Int) -
     and every at in 0..@place { rows[at].count - rows[at].error >= minimum }
 }
 
+// Given the rival and the list that the steps find, this says what `Summary.leaders` needs of them.
 proof fn summary_leaders_are_right(
   summary: Summary,
   limit: Int,
@@ -83,26 +84,16 @@ proof fn summary_leaders_are_right(
   }
 
   rows_are_faithful(summary)
+
+  // No error is above its count, which is why a minimum of 0 hides nothing.
   if minimum == 0 { model.all_reach(rows, minimum) }
   model.reaching_stays_ranked(rows, minimum)
   rows_left_off(leaders, remaining)
-  estimates_are_rows(summary)
   prove every row in rows {
     if is_left_off(leaders, row.fault) { row.count <= rival.at_most }
   }
 
   if limit >= summary.tracked() and minimum == 0 { leaders_add_up(leaders, summary.ranking.rows()) }
-}
-
-proof fn estimates_are_rows(summary: Summary) {
-  rows = summary.ranking.rows()[..summary.tracked()]
-  claim every fault: Fault {
-    if summary.estimate(fault) is some(found) { rows.has(found.row()) }
-  }
-
-  claim every row in rows {
-    summary.estimate(row.fault) is some(found) and found.row() == row
-  }
 }
 
 proof fn rows_left_off(leaders: [Leader], rows: [Row]) {
@@ -134,6 +125,7 @@ spec fn are_first_ranges(leaders: [SpanLeader], ranges: [FaultRange], limit: Int
     and every at, leader in leaders { leader.range == ranges[at] }
 }
 
+// The same, for `SpanReport.leaders`.
 proof fn span_leaders_are_right(
   report: SpanReport,
   limit: Int,
